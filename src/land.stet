@@ -1,0 +1,78 @@
+// The ground of a valley, and how an animal crosses it toward a voice.
+
+pub const width = 15
+pub const height = 7
+
+pub type Column = Int where 0 <= it < width
+pub type Row = Int where 0 <= it < height
+
+// North is at the top, where y is 0.
+pub data Spot { x: Column, y: Row }
+
+// The square of the distance, which is enough to compare two.
+pub fn Spot.distance_squared(self, other: Spot) -> Int {
+  (@x - other.x) * (@x - other.x) + (@y - other.y) * (@y - other.y)
+}
+
+pub type Ground = firm | ice | cliff | home
+
+// A place where the herder can stand. Home is one too, with the label 'H'.
+pub data Stone { label: u8, spot: Spot }
+
+pub data Land { ground: [[Ground; width]; height], stones: List<Stone> }
+
+// Returns where a mark is on a map.
+pub fn find_mark(map: [Text], mark: u8) -> Spot? {
+  for y, row in map {
+    if row.find(mark) is some(x) { return Spot { x, y } }
+  }
+
+  none
+}
+
+// Reads a map of `#` for cliff, `~` for thin ice, `H` for home and digits for stones. Any other
+// mark is on firm ground.
+pub fn Land.from_map(map: [Text]) -> Land {
+  require map.size == height and map.all(row => row.size == width)
+
+  var ground = [[Ground.firm; width]; height]
+  for y in 0..height {
+    for x in 0..width {
+      ground[y][x] = match map[y][x] {
+        '#' => :cliff
+        '~' => :ice
+        'H' => :home
+        else => :firm
+      }
+    }
+  }
+
+  stones = "H123456789".bytes.filter_map(label => Stone { label, spot: try find_mark(map, label) })
+  Land { ground, stones }
+}
+
+pub fn Land.at(self, spot: Spot) -> Ground { @ground[spot.y][spot.x] }
+
+pub fn Land.stone(self, label: u8) -> Spot? {
+  @stones.first_where(stone => stone.label == label)?.spot
+}
+
+// Returns the next pace toward a voice. It's straight at the voice if it can be, and otherwise
+// along the cliff that's in the way. Animals feel a cliff, but can't tell ice from snow.
+pub fn Land.pace_toward(self, from: Spot, voice: Spot) -> Spot? {
+  claim if result is some(to) { @at(to) is not :cliff }
+  claim if result is some(to) { (to.x - from.x).abs() <= 1 and (to.y - from.y).abs() <= 1 }
+  claim if result is some(to) { to.distance_squared(voice) < from.distance_squared(voice) }
+
+  east = voice.x - from.x
+  south = voice.y - from.y
+  straight = Spot { x: from.x + east.sign(), y: from.y + south.sign() }
+  across = Spot { x: straight.x, y: from.y }
+  along = Spot { x: from.x, y: straight.y }
+  (second, third) = if east.abs() >= south.abs() { (across, along) } else { (along, across) }
+  for to in [straight, second, third] {
+    if to != from and @at(to) is not :cliff { return to }
+  }
+
+  none
+}
