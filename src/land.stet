@@ -76,3 +76,6 @@ pub fn Land.pace_toward(self, from: Spot, voice: Spot) -> Spot? {
 
   none
 }
+
+// Where the cliffs seem to sing from: the same place on the valley's other side.
+pub fn Spot.mirrored(self) -> Spot { Spot { x: width - 1 - @x, y: @y } }
