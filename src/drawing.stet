@@ -1,0 +1,191 @@
+// The three drawings of a night: the drone's blueprint, the overtone's blue, and the two overlaid.
+import ./animal { Animal }
+import ./land { Land, Spot }
+import ./night { Night }
+import ./voice { Part }
+
+pub type Paper = blueprint | blue | overlay
+
+// Each spot is three characters wide.
+pub data Drawing { paper: Paper, rows: List<Text>, legend: List<Text> }
+
+// The only way to a drawing, so that a player can't be handed the wrong one.
+pub fn drawing_for(tonight: Night, part: Part) -> Drawing {
+  claim (result.paper is :overlay) == tonight.is_over()
+  claim if not tonight.is_over() and part is :overtone { result == blue(tonight.herd) }
+  claim if not tonight.is_over() and part is :drone {
+    result == blueprint(tonight.land, ice_marks(tonight), tonight.stance, tonight.echo?.from)
+  }
+
+  if tonight.is_over() { return overlay(tonight.land, tonight.herd) }
+  match part {
+    :drone => blueprint(tonight.land, ice_marks(tonight), tonight.stance, tonight.echo?.from)
+    :overtone => blue(tonight.herd)
+  }
+}
+
+// The herd shows on the blueprint only by what it does to the ice.
+pub proof fn drone_sees_only_land(a: Night, b: Night) {
+  require not a.is_over() and not b.is_over()
+  require a.land == b.land and a.stance == b.stance and a.echo == b.echo
+  require ice_marks(a) == ice_marks(b)
+
+  claim if drawing_for(a, :drone) returns first {
+    if drawing_for(b, :drone) returns second { first == second }
+  }
+}
+
+pub proof fn overtone_sees_only_herd(a: Night, b: Night) {
+  require not a.is_over() and not b.is_over()
+  require a.herd == b.herd
+
+  claim if drawing_for(a, :overtone) returns first {
+    if drawing_for(b, :overtone) returns second { first == second }
+  }
+}
+
+data IceMarks { cracks: List<Spot>, holes: List<Spot> }
+
+fn ice_marks(tonight: Night) -> IceMarks {
+  claim every spot in result.cracks { tonight.land.at(spot) is :ice }
+  claim every spot in result.holes { tonight.land.at(spot) is :ice }
+  claim every stray in tonight.herd {
+    if stray.fate is :astray and tonight.land.at(stray.spot) is :ice {
+      result.cracks.has(stray.spot)
+    }
+  }
+
+  on_ice = tonight.herd.filter(stray => tonight.land.at(stray.spot) is :ice)
+  IceMarks {
+    cracks: on_ice.filter(stray => stray.fate is :astray).map(stray => stray.spot),
+    holes: on_ice.filter(stray => stray.fate is :lost).map(stray => stray.spot),
+  }
+}
+
+fn framed(cell: fn(Spot) -> Text) -> List<Text> {
+  edge = "+{"---".repeat(land.width)}+"
+  var rows: List<Text> = [edge]
+  for y in 0..land.height {
+    var row = "|"
+    for x in 0..land.width { row.add(cell(Spot { x, y })) }
+    rows.push("{row}|")
+  }
+
+  rows.push(edge)
+  rows
+}
+
+fn stone_label(ground: Land, spot: Spot) -> Text? {
+  stone = try ground.stones.first_where(stone => stone.spot == spot)
+  "{Char(stone.label)}"
+}
+
+// What's drawn on each side of a spot's middle.
+table shading(ground: land.Ground) -> Str {
+  :cliff         => "#"
+  :ice           => "~"
+  :firm or :home => " "
+}
+
+// Centers one mark between two of `side`. More marks take the sides' places.
+fn cell_of(marks: Str, side: Str) -> Text {
+  match marks.size {
+    0 => side.repeat(3)
+    1 => "{side}{marks}{side}"
+    2 => "{marks}{side}"
+    3 => marks
+    else => "{marks[..2]}+"
+  }
+}
+
+fn blueprint(ground: Land, marks: IceMarks, stance: Spot, echo: Spot?) -> Drawing {
+  rows = framed(spot => {
+    side = shading(ground.at(spot))
+    middle: Text = if marks.cracks.has(spot) {
+      "*"
+    } else if marks.holes.has(spot) {
+      "O"
+    } else {
+      stone_label(ground, spot) else if side == " " { "." } else { side }
+    }
+
+    if spot == stance {
+      "[{middle}]"
+    } else if spot == echo {
+      "({middle})"
+    } else {
+      cell_of(middle, side)
+    }
+  })
+
+  var legend: List<Text> = ["[ ] you   H home   1 a stone   ### cliff   ~~~ thin ice"]
+  if echo is not none {
+    legend.push("( ) where the other singer will be, this breath")
+  }
+
+  if not marks.holes.is_empty() { legend.push(" O  open water") }
+  if not marks.cracks.is_empty() {
+    legend.push(" *  THE ICE IS CRACKING under something. A step onto more ice will break it.")
+  }
+
+  Drawing { paper: :blueprint, rows, legend }
+}
+
+fn letters(herd: [Animal], is_drawn: fn(Animal) -> Bool) -> Text {
+  herd.filter(is_drawn).map(stray => "{Char(stray.kind.letter)}").join("")
+}
+
+fn astray_at(herd: [Animal], spot: Spot) -> Text {
+  letters(herd, stray => stray.fate is :astray and stray.spot == spot)
+}
+
+fn name_of(stray: Animal) -> Text { "{Char(stray.kind.letter)} {stray.kind.name.pad_end(9)}" }
+
+fn blue(herd: [Animal]) -> Drawing {
+  rows = framed(spot => {
+    here = astray_at(herd, spot)
+    is_track = herd.any(stray => stray.fate is :astray and stray.tracks.has(spot))
+    cell_of(if here.is_empty() and is_track { "." } else { here }, " ")
+  })
+
+  legend = herd.map(
+    stray => name_of(stray) + match stray.fate {
+      :astray => "walks toward {stray.pitch} Hz: {recipe(stray.pitch)}"
+      :safe => "is home"
+      :lost => "is gone"
+    }
+  )
+
+  Drawing { paper: :blue, rows, legend }
+}
+
+fn recipe(pitch: Int) -> Text {
+  ways = voice.ways_to_sing(pitch)
+  ways.map(((drone, harmonic)) => "{harmonic.number} over {drone.name}").join(", or ")
+}
+
+fn overlay(ground: Land, herd: [Animal]) -> Drawing {
+  rows = framed(spot => {
+    var marks = astray_at(herd, spot)
+    if herd.any(stray => stray.fate is :lost and stray.spot == spot) { marks.add("O") }
+    marks.add(stone_label(ground, spot) else "")
+    if marks.is_empty() {
+      marks = letters(herd, stray => stray.tracks.has(spot)).lower_ascii()
+    }
+
+    cell_of(marks, shading(ground.at(spot)))
+  })
+
+  var legend: List<Text> = ["H home   ### cliff   ~~~ thin ice   small letters are tracks"]
+  for stray in herd {
+    legend.push(
+      name_of(stray) + match stray.fate {
+        :astray => "{stray.pitch} Hz, was still out at dawn"
+        :safe => "{stray.pitch} Hz, came home"
+        :lost => "{stray.pitch} Hz, went through the ice at O"
+      }
+    )
+  }
+
+  Drawing { paper: :overlay, rows, legend }
+}

@@ -1,0 +1,74 @@
+import ./night { Call }
+import ./valleys
+
+// Sings the same overtone from home for some breaths.
+fn after_calling(valley: valleys.Number, sound: voice.Sound, breaths: Int) -> Night {
+  var tonight = valleys.numbered(valley).nightfall()
+  for _ in 0..breaths { _ = tonight.breathe(Call { sound, from: tonight.stance }) }
+  tonight
+}
+
+fn shown(tonight: Night, part: Part) -> Text {
+  drawing = drawing_for(tonight, part)
+  (drawing.rows + drawing.legend).join("\n")
+}
+
+test "the drone sees the land, and the ice cracking" {
+  expect shown(after_calling(2, :full(:low, :eighth), 2), :drone) == """
+    +---------------------------------------------+
+    |###### .  .  .  .  .  .  .  .  .  .  . ######|
+    |### .  .  1  .  .  .  .  .  .  .  3  .  . ###|
+    | .  .  .  .  . ~~~~~~~~~~~~~~~ .  .  .  .  . |
+    |[H] .  .  . ~~~~~~~~~~~~~~~~~~~*~ .  .  .  . |
+    | .  .  .  . ~~~~~~~~~~~~~~~~~~ .  .  .  .  . |
+    |### .  .  .  2 ~~~~~~~~~ .  .  .  .  .  . ###|
+    |###### .  .  .  .  .  .  .  .  .  .  4 ######|
+    +---------------------------------------------+
+    [ ] you   H home   1 a stone   ### cliff   ~~~ thin ice
+     *  THE ICE IS CRACKING under something. A step onto more ice will break it.
+    """
+}
+
+test "the overtone sees the herd, and nothing of the ice under it" {
+  expect shown(after_calling(2, :full(:low, :eighth), 2), :overtone) == """
+    +---------------------------------------------+
+    |                                             |
+    |                                             |
+    |                                        .    |
+    |                               Y  .  .       |
+    |                                        G    |
+    |                                             |
+    |                                             |
+    +---------------------------------------------+
+    Y yak      walks toward 960 Hz: 8 over low
+    G goat     walks toward 1500 Hz: 10 over mid
+    """
+}
+
+test "the ending overlays the two, for both players" {
+  var tonight = after_calling(2, :full(:low, :eighth), 3)
+  tonight.wait_for_dawn()
+  expect shown(tonight, each(Part.all)) == """
+    +---------------------------------------------+
+    |######                                 ######|
+    |###       1                       3       ###|
+    |               ~~~~~~~~~~~~~~~          y    |
+    | H          ~~~~~~~~~~~~~~~~O~~y~ y  y       |
+    |            ~~~~~~~~~~~~~~~~~~          G    |
+    |###          2 ~~~~~~~~~                  ###|
+    |######                               4 ######|
+    +---------------------------------------------+
+    H home   ### cliff   ~~~ thin ice   small letters are tracks
+    Y yak      960 Hz, went through the ice at O
+    G goat     1500 Hz, was still out at dawn
+    """
+}
+
+test "the blueprint shows where the echo will sing from" {
+  rows = drawing_for(after_calling(4, :bare(:low), 1), :drone).rows
+  expect rows[7] == "|######### . [H] . ### .  .  . (.) . #########|"
+}
+
+test "a spot is three characters wide, however many animals share it" {
+  expect cell_of("RYMF"[..each(0..=4)], "~").size == 3
+}
