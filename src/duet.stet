@@ -1,0 +1,134 @@
+// Two players' way through the valleys. Each chooses in secret, and nothing happens until both
+// have.
+import ./night { Answer, Call, Night }
+import ./valleys
+import ./voice { Drone, Harmonic, Part, Sound }
+
+// A stone is given by its label. With none, the herder stays put.
+pub type Move = hum(Drone, stone: u8?) | shape(Harmonic) | rest(stone: u8?) | dawn | next | again
+
+pub type Refusal = not_your_part | no_such_stone | night_is_over | night_is_not_over
+
+pub data Breath {
+  call: Call,
+  echo: Sound?,
+  answers: List<Answer>,
+  has_walked: Bool,
+  is_dawn_wanted: Bool,  // by just one of the two
+}
+
+pub type Outcome = refused(Refusal) | held | breathed(Breath) | dawned | night_fell | finished
+
+// Counts each valley that the pair has left behind, by its last night.
+pub data Tally { strays: Int = 0, safe: Int = 0, breaths: Int = 0 }
+
+pub type Duet {
+  pub readonly valley: valleys.Number,
+  pub readonly tonight: Night,
+  pub readonly tally: Tally = Tally {},
+  first_choice: (Part, Move)? = none,  // private, so that nothing that's shown can depend on it
+}
+
+pub fn Duet.new(valley: valleys.Number) -> Duet {
+  Duet { valley, tonight: valleys.numbered(valley).nightfall() }
+}
+
+pub fn Duet.has_chosen(self, part: Part) -> Bool { @first_choice is some((who, _)) and who == part }
+
+pub fn Duet.forget_choice(edit self) { @first_choice = none }
+
+fn stone_of(move: Move) -> u8? {
+  match move {
+    :hum(_, stone) | :rest(stone) => stone
+    :shape(_) | :dawn | :next | :again => none
+  }
+}
+
+fn refusal(tonight: Night, part: Part, move: Move) -> Refusal? {
+  // Otherwise the overtone could map the stones by asking to stand on them.
+  claim if part is :overtone { result != Refusal.no_such_stone }
+
+  is_after_ending = move is :next | :again
+  if tonight.is_over() {
+    return if is_after_ending { none } else { :night_is_over }
+  }
+
+  if is_after_ending { return :night_is_not_over }
+
+  match part {
+    :drone if move is :shape(_) => :not_your_part
+    :drone if stone_of(move) is some(label) and tonight.land.stone(label) is none => :no_such_stone
+    :overtone if move is :hum(_, _) | :rest(some(_)) => :not_your_part
+    else => none
+  }
+}
+
+// Takes one player's choice, which replaces their earlier one if their partner hasn't chosen yet.
+pub fn Duet.play(edit self, part: Part, move: Move) -> Outcome {
+  // Alone, a player can change nothing that either of them sees.
+  claim if not (old self).has_chosen(part.other()) { result is :held | :refused(_) }
+  claim if result is :held | :refused(_) { @tonight == old @tonight and @valley == old @valley }
+
+  // A choice is held only until the partner's, and is never used twice.
+  claim if result is :held {
+    @has_chosen(part) and not (old self).has_chosen(part.other())
+  }
+
+  claim if result is not :held | :refused(_) {
+    not @has_chosen(:drone) and not @has_chosen(:overtone)
+  }
+
+  if refusal(@tonight, part, move) is some(reason) { return :refused(reason) }
+  if @first_choice is some((who, theirs)) and who != part {
+    (below, above) = if part is :drone { (move, theirs) } else { (theirs, move) }
+    outcome = if @tonight.is_over() { @move_on(below, above) } else { @sing(below, above) }
+    @first_choice = none
+    return outcome
+  }
+
+  @first_choice = (part, move)
+  :held
+}
+
+fn Duet.sing(edit self, below: Move, above: Move) -> Outcome {
+  claim result is :breathed(_) | :dawned
+
+  // The note takes a drone from the one player and a harmonic from the other.
+  claim if result is :breathed(breath) and breath.call.sound is :full(drone, harmonic) {
+    below is :hum(chosen, _) and chosen == drone and above == :shape(harmonic)
+  }
+
+  if below is :dawn and above is :dawn {
+    @tonight.wait_for_dawn()
+    return :dawned
+  }
+
+  drone: Drone? = if below is :hum(chosen, _) { chosen } else { none }
+  harmonic: Harmonic? = if above is :shape(chosen) { chosen } else { none }
+  from = match stone_of(below) {
+    some(label) => @tonight.land.stone(label) else panic("the stone was checked when it was chosen")
+    none => @tonight.stance
+  }
+
+  call = Call { sound: voice.blend(drone, harmonic), from }
+  echo = @tonight.echo?.sound
+  has_walked = from != @tonight.stance
+  answers = @tonight.breathe(call)
+  is_dawn_wanted = below is :dawn or above is :dawn
+  :breathed(Breath { call, echo, answers, has_walked, is_dawn_wanted })
+}
+
+// Nobody is taken from a valley that they want to try again.
+fn Duet.move_on(edit self, below: Move, above: Move) -> Outcome {
+  claim result is :night_fell | :finished
+
+  if below is :next and above is :next {
+    @tally.strays += @tonight.herd.size
+    @tally.safe += @tonight.count(:safe)
+    @tally.breaths += @tonight.breaths
+    @valley = valleys.Number.of(@valley + 1) else return :finished
+  }
+
+  @tonight = valleys.numbered(@valley).nightfall()
+  :night_fell
+}
