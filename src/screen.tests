@@ -1,0 +1,22 @@
+import ./duet { Move }
+
+fn text_of(blocks: [Block]) -> Text { page.render(blocks, has_color: false) }
+
+test "both players are warned of the echo, in the deeper valleys only" {
+  number = each(1..=valleys.count)
+  expect text_of(arrive(Duet(number), each(Part.all))).contains("a turn late") == (number >= 4)
+}
+
+test "the ending says how the night went" {
+  var pair = Duet(1)
+  _ = pair.play(:drone, :dawn)
+  outcome = pair.play(:overtone, :dawn)
+  expect text_of(report(pair, each(Part.all), outcome)).contains("0 of 2 came home, in 0 breaths.")
+}
+
+test "a partner's choice doesn't show" (part: Part, move: Move, number: valleys.Number) {
+  var pair = Duet(number)
+  before = look(pair, part.other())
+  _ = pair.play(part, move)
+  expect look(pair, part.other()) == before
+}
