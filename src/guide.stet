@@ -1,5 +1,43 @@
 // What a player is told about how to play.
-import ./voice { Drone, Harmonic }
+import ./voice { Drone, Harmonic, Part }
+
+pub const welcome = """
+  O N E   V O I C E   I N   T H E   F O G
+
+  Night in Tuva. Fog has filled the valleys, and some of the herd is still out.
+  You and one other player are a single herder, who will sing them home.
+
+  In khoomei, Tuvan throat singing, one singer holds a low drone and draws a
+  clear high overtone out of it. One of you is that drone, and sees the land.
+  The other is the overtone, and sees the animals. You can't talk.
+
+  {how_to_join}
+  """
+
+pub const how_to_join = """
+  Type `drone` or `overtone` to sing with whoever comes. To meet a friend, both
+  add the same word, as in `drone birch` and `overtone birch`. `help` has more.
+  """
+
+pub fn waiting_for(part: Part, word: Str?) -> Text {
+  agreed = word else return "You listen for someone to sing the {part.name}..."
+  "You listen for your friend, who should type `{part.name} {agreed}`..."
+}
+
+pub fn introduction(part: Part) -> Str {
+  match part {
+    :drone => """
+      You are the DRONE. You choose the low note and where to stand, and see the land.
+      An animal that hears its pitch walks toward you, over thin ice if that's the way.
+      Lead each one to H. If nothing answers, your partner may need another drone.
+      """
+    :overtone => """
+      You are the OVERTONE. You choose a harmonic of the drone, and see the animals.
+      You must guess which drone will be under you. Rest to ask for a different one.
+      If the drone drops away or shifts, there may be a reason that you can't see.
+      """
+  }
+}
 
 pub fn pitch_table() -> Text {
   var table_text = "  harmonic   "

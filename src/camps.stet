@@ -1,0 +1,191 @@
+// The state that all connections share: who is here, who sings with whom, and what each has yet to
+// be sent.
+import shared_state { KeyQueue, SharedState, Table, Tx, Visitor }
+import tasks
+import ./command { Word }
+import ./duet { Duet, Move }
+import ./guide
+import ./page { Block }
+import ./screen
+import ./valleys
+import ./voice { Part }
+
+// A player who falls further behind than this, in blocks, is disconnected.
+const max_outbox_size = 100
+const output_added = tasks.Notify.new()
+
+pub shared port Shared = SharedState<Camps>
+
+pub type PlayerId = Int
+
+// Strangers' camps go by the player who came first.
+type CampId = friends(Word) | strangers(PlayerId)
+
+data Seat { camp: CampId, part: Part }
+pub data Outbox { blocks: List<Block> = [], is_last: Bool = false }
+data Player { seat: Seat? = none, outbox: Outbox = Outbox {} }
+
+// A camp lasts for as long as somebody is in it.
+data Camp { pair: Duet, singers: Map<Part, PlayerId> = Map() }
+
+pub type Camps {
+  players: Table<PlayerId, Player> = Table(),
+  camps: Table<CampId, Camp> = Table(),
+  // Strangers who have no partner yet. They all want the same part, or they'd have been paired.
+  waiting: KeyQueue<CampId> = KeyQueue(),
+  last_id: PlayerId = 0,
+}
+
+fn Camps.visit_tables(edit self, edit visitor: Visitor) {
+  @players.visit(edit visitor)
+  @camps.visit(edit visitor)
+  @waiting.visit(edit visitor)
+}
+
+pub fn new() -> SharedState<Camps> { shared_state.new(Camps {}, Camps.visit_tables) }
+
+pub fn output_for(id: PlayerId) -> tasks.Notify { output_added.derive(id) }
+
+pub fn Camps.has_output(self, id: PlayerId) -> Bool { not @players.at(id).outbox.blocks.is_empty() }
+
+pub fn Camps.take_outbox(edit self, id: PlayerId) -> Outbox {
+  replace(edit @players.at_to_edit(id).outbox, Outbox {})
+}
+
+pub fn Camps.is_seated(self, id: PlayerId) -> Bool { @players.at(id).seat is not none }
+
+fn Camps.show(edit self, edit tx: Tx, id: PlayerId, take blocks: List<Block>) {
+  edit outbox = @players.at_to_edit(id).outbox
+  if outbox.is_last { return }
+  outbox.is_last = outbox.blocks.size + blocks.size > max_outbox_size
+  outbox.blocks.append(
+    if outbox.is_last { [:words("You have fallen too far behind.")] } else { blocks }
+  )
+  tx.wake_all(output_for(id))
+}
+
+pub fn Camps.tell(edit self, edit tx: Tx, id: PlayerId, text: Str) {
+  @show(edit tx, id, [:words(text)])
+}
+
+pub fn Camps.connect(edit self, edit tx: Tx) -> PlayerId {
+  @last_id += 1
+  @players.put(@last_id, Player {})
+  @tell(edit tx, @last_id, guide.welcome)
+  @last_id
+}
+
+pub fn Camps.disconnect(edit self, edit tx: Tx, id: PlayerId) {
+  @vacate(edit tx, id)
+  @players.remove(id)
+}
+
+// Whoever comes to a camp first chooses the valley to begin in.
+pub fn Camps.join(
+  edit self,
+  edit tx: Tx,
+  id: PlayerId,
+  part: Part,
+  word: Word?,
+  valley: valleys.Number,
+) {
+  if @is_seated(id) {
+    return @tell(edit tx, id, "You have a part already. Type `leave` first.")
+  }
+
+  camp_id: CampId = if word is some(agreed) { :friends(agreed) } else { @stranger_camp(id, part) }
+  if not @camps.has(camp_id) { @camps.put(camp_id, Camp { pair: Duet(valley) }) }
+  edit camp = @camps.at_to_edit(camp_id)
+  if camp.singers.has(part) {
+    return @tell(edit tx, id, "Somebody is already singing the {part.name} by that word.")
+  }
+
+  camp.singers[part] = id
+  @players.at_to_edit(id).seat = Seat { camp: camp_id, part }
+
+  Camp { pair, singers } = copy @camps.at(camp_id)
+  if singers.size < 2 {
+    return @tell(edit tx, id, guide.waiting_for(part.other(), word))
+  }
+
+  for their_part, singer in singers {
+    @tell(edit tx, singer, guide.introduction(their_part))
+    @show(edit tx, singer, screen.arrive(pair, their_part))
+  }
+}
+
+// Returns the camp that has waited longest for this part, or else a new one that will wait.
+fn Camps.stranger_camp(edit self, id: PlayerId, part: Part) -> CampId {
+  if @waiting.first() is some(first) and not @camps.at(first).singers.has(part) {
+    @waiting.remove(first)
+    return first
+  }
+
+  @waiting.push_back(:strangers(id))
+  :strangers(id)
+}
+
+// Returns a player's seat if they have a partner to sing with, and otherwise tells them why not.
+fn Camps.seat_in_duet(edit self, edit tx: Tx, id: PlayerId) -> Seat? {
+  seat = @players.at(id).seat else {
+    @tell(edit tx, id, guide.how_to_join)
+    return none
+  }
+
+  if @camps.at(seat.camp).singers.size == 2 { return seat }
+  @tell(
+    edit tx,
+    id,
+    "Half a voice calls nothing. Wait for the {seat.part.other().name}, or `leave`.",
+  )
+  none
+}
+
+pub fn Camps.look(edit self, edit tx: Tx, id: PlayerId) {
+  seat = @seat_in_duet(edit tx, id) else return
+  @show(edit tx, id, screen.look(@camps.at(seat.camp).pair, seat.part))
+}
+
+pub fn Camps.play(edit self, edit tx: Tx, id: PlayerId, move: Move) {
+  seat = @seat_in_duet(edit tx, id) else return
+  outcome = @camps.at_to_edit(seat.camp).pair.play(seat.part, move)
+
+  Camp { pair, singers } = copy @camps.at(seat.camp)
+  is_secret = outcome is :held | :refused(_)
+  for part, singer in singers {
+    if singer == id or not is_secret { @show(edit tx, singer, screen.report(pair, part, outcome)) }
+  }
+
+  if outcome is :finished { @strike_camp(edit tx, seat.camp) }
+}
+
+pub fn Camps.leave(edit self, edit tx: Tx, id: PlayerId) {
+  @vacate(edit tx, id)
+  @tell(edit tx, id, guide.how_to_join)
+}
+
+// A friend can come back by their word, so the night is kept for them. A stranger can't.
+fn Camps.vacate(edit self, edit tx: Tx, id: PlayerId) {
+  seat = @players.at_to_edit(id).seat.take() else return
+  edit camp = @camps.at_to_edit(seat.camp)
+  camp.singers.swap_remove(seat.part)
+  camp.pair.forget_choice()
+
+  partner: PlayerId =
+    camp.singers.get(seat.part.other()) else return @strike_camp(edit tx, seat.camp)
+  @tell(edit tx, partner, "The {seat.part.name} has left.")
+  match seat.camp {
+    :friends(word) => @tell(edit tx, partner, guide.waiting_for(seat.part, word))
+    :strangers(_) => @strike_camp(edit tx, seat.camp)
+  }
+}
+
+fn Camps.strike_camp(edit self, edit tx: Tx, camp_id: CampId) {
+  for singer in @camps.at(camp_id).singers.values() {
+    @players.at_to_edit(singer).seat = none
+    @tell(edit tx, singer, guide.how_to_join)
+  }
+
+  @camps.remove(camp_id)
+  @waiting.remove(camp_id)
+}

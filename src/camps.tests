@@ -1,0 +1,73 @@
+type Action = join(Part, by_word: Bool) | play(Move) | leave | reconnect
+
+type Who = Int where 0 <= it < 5
+
+// Each seat and its camp agree, no camp is empty, and no two strangers wait who could sing
+// together.
+fn Camps.expect_in_order(self) {
+  for id in @players.keys() {
+    if @players.at(id).seat is some(seat) {
+      expect @camps.at(seat.camp).singers.get(seat.part) == id
+    }
+  }
+
+  var lone_parts = Set<Part>()
+  for camp_id in @camps.keys() {
+    singers = @camps.at(camp_id).singers
+    expect not singers.is_empty()
+    for part, id in singers { expect @players.at(id).seat == Seat { camp: camp_id, part } }
+
+    is_waiting = camp_id is :strangers(_) and singers.size == 1
+    expect @waiting.has(camp_id) == is_waiting
+    if is_waiting { lone_parts.extend(singers.keys()) }
+  }
+
+  expect lone_parts.size <= 1
+}
+
+test "whatever players do, their seats stay in order, and nothing is left behind" (
+  actions: [(Who, Action)],
+) {
+  var state = Camps {}, tx = Tx.for_test(), ids = List<PlayerId>()
+  for _ in 0..5 { ids.push(state.connect(edit tx)) }
+  for (who, action) in actions {
+    match action {
+      :join(part, by_word) =>
+        state.join(edit tx, ids[who], part, if by_word { "birch" } else { none }, 1)
+      :play(move) => state.play(edit tx, ids[who], move)
+      :leave => state.leave(edit tx, ids[who])
+      :reconnect => {
+        state.disconnect(edit tx, ids[who])
+        ids[who] = state.connect(edit tx)
+      }
+    }
+
+    state.expect_in_order()
+  }
+
+  for id in ids { state.disconnect(edit tx, id) }
+  expect state.players.is_empty() and state.camps.is_empty() and state.waiting.is_empty()
+}
+
+test "however many moves one player tries, their partner is sent nothing" (
+  part: Part,
+  moves: [Move],
+) {
+  var state = Camps {}, tx = Tx.for_test()
+  player = state.connect(edit tx)
+  partner = state.connect(edit tx)
+  state.join(edit tx, player, part, none, 1)
+  state.join(edit tx, partner, part.other(), none, 1)
+  _ = state.take_outbox(partner)
+
+  for move in moves { state.play(edit tx, player, move) }
+  expect not state.has_output(partner)
+}
+
+test "a player who never reads is cut off, and their outbox stops growing" {
+  var state = Camps {}, tx = Tx.for_test()
+  id = state.connect(edit tx)
+  for _ in 0..1000 { state.look(edit tx, id) }
+  outbox = state.take_outbox(id)
+  expect outbox.is_last and outbox.blocks.size == max_outbox_size + 1
+}
