@@ -39,7 +39,37 @@ pub fn introduction(part: Part) -> Str {
   }
 }
 
-pub fn pitch_table() -> Text {
+pub fn help() -> Text {
+  """
+    Each breath you both choose in secret, and then you both hear the result. The
+    overtone's pitch is the drone's times the harmonic:
+
+    {pitch_table()}
+
+    An animal that hears its own pitch walks two paces toward you: diagonally until
+    it's level with you, and then straight. It's safe once it reaches home. Cliffs
+    block it. Thin ice cracks at its first step, which only the drone can see, and
+    it stops. If its next step is onto more ice, it's lost.
+
+    The drone     low, mid, high   sing from where you stand
+                  low 2, mid h     walk to a stone or home, and then sing
+                  rest, rest 2     be silent
+    The overtone  6, 8, 9, 10, 12  bring out that harmonic
+                  rest             leave the drone bare
+    Either        dawn             end this night, if you both choose it
+                  next, again      after an ending, go on or try once more
+                  look             see your drawing again
+                  plain, color     turn the colors off or on
+                  leave, quit      give up your part, or disconnect
+    To begin      drone, overtone  sing with a stranger
+                  drone WORD       sing with a friend, or come back to one
+                  drone WORD 4     the same, from valley 4, if you're there first
+
+    You can change your choice until your partner has made theirs.
+    """
+}
+
+fn pitch_table() -> Text {
   var table_text = "  harmonic   "
   for harmonic in Harmonic.all { table_text.add("{harmonic.number}".pad_start(6)) }
   for drone in Drone.all {

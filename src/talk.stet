@@ -1,22 +1,87 @@
-// Handles one player's connection.
+// Handles one player's connection: it sends what's in their outbox, and reads their commands.
 import net
+import shared_state
 import tasks
 import server/listener
+import ./camps { PlayerId, Shared }
+import ./command
 import ./guide
+import ./page
+
+const max_line_size = 256
+const lobby_timeout = 15m
 
 pub const options: listener.Options = listener.Options {
   shutdown_timeout: 4s,
   limits: tasks.Limits { cpu: :per_slice(10s), memory: 2 << 20 },
+  memory_per_connection: 128 << 10,  // with a full outbox
+}
+
+// However the connection ends, its Visitor is dropped, and that frees the player's seat.
+unique type Visitor { id: PlayerId } cleanup disconnect(id)
+
+fn disconnect(id: PlayerId) {
+  shared_state.change(Shared, (state, tx) => state.disconnect(edit tx, id))
 }
 
 pub fn handle_connection(edit connection: listener.Connection) {
-  connection.send("{guide.pitch_table()}\n")
+  visitor = Visitor { id: shared_state.change(Shared, (state, tx) => state.connect(edit tx)) }
+  var has_color = true
+  loop {
+    outbox = shared_state.change(Shared, (state, _) => state.take_outbox(visitor.id))
+    connection.send(page.render(outbox.blocks, has_color))
+    if outbox.is_last { return }
+
+    line = read_line_or_output(edit connection, visitor.id) else continue
+    if line.trim().is_empty() { continue }
+
+    id = visitor.id
+    match command.parse(line) {
+      some(:join(part, word, valley)) =>
+        shared_state.change(Shared, (state, tx) => state.join(edit tx, id, part, word, valley))
+      some(:play(move)) => shared_state.change(Shared, (state, tx) => state.play(edit tx, id, move))
+      some(:look) => shared_state.change(Shared, (state, tx) => state.look(edit tx, id))
+      some(:leave) => shared_state.change(Shared, (state, tx) => state.leave(edit tx, id))
+      some(:help) => tell(id, guide.help())
+      some(:color(is_on)) => {
+        has_color = is_on
+        tell(id, if is_on { "Drawings will be in color." } else { "Drawings will be plain." })
+      }
+      some(:quit) => return connection.send("Go well.\r\n")
+      none =>
+        tell(id, "The fog swallows that, and nobody hears it. `help` lists what you can type.")
+    }
+  }
+}
+
+fn tell(id: PlayerId, text: Str) {
+  shared_state.change(Shared, (state, tx) => state.tell(edit tx, id, text))
+}
+
+// Returns none as soon as there's something to send.
+fn read_line_or_output(edit connection: listener.Connection, id: PlayerId) -> List<u8>? {
+  // A seated player may be waiting for their partner. TCP keepalive drops a dead one.
+  is_seated = shared_state.read(Shared, state => state.is_seated(id))
+  connection.idle_timeout = if is_seated { forever } else { lobby_timeout }
+  connection.mark_idle()
+
+  connection.read_line_or(
+    max_line_size,
+    camps.output_for(id),
+    () => shared_state.read(Shared, state => state.has_output(id)),
+  ) catch :too_long {
+    connection.skip_line()
+    tell(id, "That line is too long for one breath.")
+    none
+  }
 }
 
 // The listener calls this whenever a connection ends, unless handle_connection returned normally.
 pub fn send_goodbye(socket: net.Conn, reason: listener.EndReason) {
   match reason {
     :full => _ = Net.write(socket, "The valleys are full tonight. Try again later.\r\n")
-    :draining | :idle | :too_long | :stopped(_) | :closed | :aborted => {}
+    :draining => _ = Net.write(socket, "The server is stopping. Go well.\r\n")
+    :idle => _ = Net.write(socket, "You've been quiet a long while. Go well.\r\n")
+    :too_long | :stopped(_) | :closed | :aborted => {}
   }
 }
