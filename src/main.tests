@@ -1,6 +1,8 @@
 // These tests run the real main on a simulated network and clock.
 import tasks
 import server/scenarios { checkpoint, close, send_sigterm, wait, write_bytes }
+import ./valleys
+import ./voice
 
 fn with_server(scenario: fn()) {
   scenarios.run(main, settings: ["--listen", "127.0.0.1:8090"], scenario)
@@ -83,5 +85,86 @@ test "a shutdown doesn't wait for players, and tells them" with scenarios {
     send_sigterm()
     expect receive("ann").contains("The server is stopping.")
     expect since.exit_codes() == [0]
+  })
+}
+
+test "two players can bring every animal home, in every valley" with scenarios {
+  with_server(() => {
+    _ = meet("")
+    var last = ""
+    for number in 1..=valleys.count {
+      for verse in valleys.numbered(number).old_song {
+        (drone, harmonic) = voice.ways_to_sing(verse.pitch)[0]
+        for stone in verse.stones.chars {
+          last =
+            both(if stone == '-' { "rest" } else { "{drone.name} {stone}" }, "{harmonic.number}").0
+        }
+      }
+
+      expect last.contains("Every one is home")
+      last = both("next", "next").1
+    }
+
+    expect last.contains("16 of 16 came home")
+    expect send("ann", "drone\n").contains("You listen for someone")
+  })
+}
+
+test "a friend who loses their connection comes back to the same night" with scenarios {
+  with_server(() => {
+    expect meet("birch 4").0.contains("The Answering Wall")
+    _ = both("mid 1", "9")
+    _ = send("bo", "8\n")
+    close("bo")
+    expect receive("ann").contains("The overtone has left.")
+    expect send("ann", "low\n").contains("Wait for the overtone")
+    expect send("cy", "drone birch\n").contains("already singing the drone")
+
+    expect send("bo", "overtone BIRCH\n").contains("Breath 2")
+    expect send("ann", "low\n").contains("Chosen.")  // The 8 was forgotten.
+  })
+}
+
+test "when a stranger leaves, their partner can find another" with scenarios {
+  with_server(() => {
+    _ = meet("")
+    _ = both("mid", "8")
+    _ = send("bo", each("leave\n", "quit\n"))
+    expect receive("ann").contains("Type `drone` or `overtone`")
+    expect meet("").0.contains("Breath 1")
+  })
+}
+
+test "only a visitor with no part is timed out" with scenarios {
+  with_server(() => {
+    _ = meet("")
+    _ = receive("cy")
+    wait(20m)
+    expect receive("cy").contains("quiet a long while")
+    expect both("mid", "8").0.contains("Breath 2")
+  })
+}
+
+// `simulate` runs these many times, with the server's tasks in different orders.
+test "players who arrive at once are paired, and no seat is given twice" with scenarios {
+  with_server(() => {
+    lines = ["drone", "drone", "overtone", "overtone", "drone oak", "drone oak", "overtone oak"]
+    first = simulate(only: [], () => tasks.map_index(7, i => send("p{i}", "{lines[i]}\n")))
+    seen = List.filled_by(7, i => first[i] + receive("p{i}"))
+    expect seen.count(text => text.contains("You are the DRONE")) == 3
+    expect seen.count(text => text.contains("You are the OVERTONE")) == 3
+    expect seen[4..6].count(text => text.contains("already singing")) == 1
+  })
+}
+
+test "choices that arrive at once make exactly one breath" with scenarios {
+  with_server(() => {
+    _ = meet("")
+    moves = [("ann", "mid\n"), ("bo", "8\n")]
+    first = simulate(only: [], () => tasks.map(moves, ((name, line)) => send(name, line)))
+    for i, (name, _) in moves {
+      seen = first[i] + receive(name)
+      expect seen.count("The ewe bleats") == 1 and seen.contains("Breath 2")
+    }
   })
 }
