@@ -28,7 +28,7 @@ pub fn introduction(part: Part) -> Str {
   match part {
     :drone => """
       You are the DRONE. You choose the low note and where to stand, and see the land.
-      An animal that hears its pitch walks toward you, over thin ice if that's the way.
+      An animal that hears its pitch walks toward you, even over thin ice.
       Lead each one to H. If nothing answers, your partner may need another drone.
       """
     :overtone => """
@@ -80,4 +80,9 @@ fn pitch_table() -> Text {
   }
 
   table_text
+}
+
+test "the guide fits a terminal of 80 columns" {
+  text: Text = each(welcome, help(), introduction(:drone), introduction(:overtone))
+  expect text.lines().all(line => line.size <= 80)
 }

@@ -54,7 +54,7 @@ pub fn look(pair: Duet, part: Part) -> List<Block> {
 }
 
 table prompt(part: Part) -> Str {
-  :drone    => "Your drone: low, mid, high or rest. Add where to stand, as in `mid 1` or `low h`."
+  :drone    => "Your drone: low, mid, high or rest. To move, add a stone: `mid 1`, `low h`."
   :overtone => "Your harmonic: 6, 8, 9, 10, 12 or rest."
 }
 

@@ -20,3 +20,8 @@ test "a partner's choice doesn't show" (part: Part, move: Move, number: valleys.
   _ = pair.play(part, move)
   expect look(pair, part.other()) == before
 }
+
+test "every screen fits a terminal of 80 columns" {
+  blocks = arrive(Duet(each(1..=valleys.count)), each(Part.all))
+  expect text_of(blocks).lines().all(line => line.size <= 80)
+}
