@@ -26,7 +26,7 @@ pub data Outbox { blocks: List<Block> = [], is_last: Bool = false }
 data Player { seat: Seat? = none, outbox: Outbox = Outbox {} }
 
 // A camp lasts for as long as somebody is in it.
-data Camp { pair: Duet, singers: Map<Part, PlayerId> = Map() }
+data Camp { pair: Duet, singers: Map<Part, PlayerId> = Map(), has_begun: Bool = false }
 
 pub type Camps {
   players: Table<PlayerId, Player> = Table(),
@@ -80,7 +80,7 @@ pub fn Camps.disconnect(edit self, edit tx: Tx, id: PlayerId) {
   @players.remove(id)
 }
 
-// Whoever comes to a camp first chooses the valley to begin in.
+// A pair begins in the deeper of the valleys that they ask for.
 pub fn Camps.join(
   edit self,
   edit tx: Tx,
@@ -100,10 +100,12 @@ pub fn Camps.join(
     return @tell(edit tx, id, "Somebody is already singing the {part.name} by that word.")
   }
 
+  if not camp.has_begun and valley > camp.pair.valley { camp.pair = Duet(valley) }
   camp.singers[part] = id
+  if camp.singers.size == 2 { camp.has_begun = true }
   @players.at_to_edit(id).seat = Seat { camp: camp_id, part }
 
-  Camp { pair, singers } = copy @camps.at(camp_id)
+  Camp { pair, singers, .. } = copy @camps.at(camp_id)
   if singers.size < 2 {
     return @tell(edit tx, id, guide.waiting_for(part.other(), word))
   }
@@ -150,7 +152,7 @@ pub fn Camps.play(edit self, edit tx: Tx, id: PlayerId, move: Move) {
   seat = @seat_in_duet(edit tx, id) else return
   outcome = @camps.at_to_edit(seat.camp).pair.play(seat.part, move)
 
-  Camp { pair, singers } = copy @camps.at(seat.camp)
+  Camp { pair, singers, .. } = copy @camps.at(seat.camp)
   is_secret = outcome is :held | :refused(_)
   for part, singer in singers {
     if singer == id or not is_secret { @show(edit tx, singer, screen.report(pair, part, outcome)) }

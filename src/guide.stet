@@ -63,7 +63,7 @@ pub fn help() -> Text {
                   leave, quit      give up your part, or disconnect
     To begin      drone, overtone  sing with a stranger
                   drone WORD       sing with a friend, or come back to one
-                  drone WORD 4     the same, from valley 4, if you're there first
+                  drone WORD 4     the same, beginning in valley 4
 
     You can change your choice until your partner has made theirs.
     """

@@ -110,6 +110,14 @@ test "two players can bring every animal home, in every valley" with scenarios {
   })
 }
 
+test "either friend can ask to begin in a deeper valley" with scenarios {
+  with_server(() => {
+    (first, second) = each(("4", ""), ("", "4"), ("4", "2"))
+    _ = send("ann", "drone birch {first}\n")
+    expect send("bo", "overtone birch {second}\n").contains("valley 4 of 6")
+  })
+}
+
 test "a friend who loses their connection comes back to the same night" with scenarios {
   with_server(() => {
     expect meet("birch 4").0.contains("The Answering Wall")
@@ -120,7 +128,7 @@ test "a friend who loses their connection comes back to the same night" with sce
     expect send("ann", "low\n").contains("Wait for the overtone")
     expect send("cy", "drone birch\n").contains("already singing the drone")
 
-    expect send("bo", "overtone BIRCH\n").contains("Breath 2")
+    expect send("bo", "overtone BIRCH 6\n").contains("Breath 2")
     expect send("ann", "low\n").contains("Chosen.")  // The 8 was forgotten.
   })
 }
