@@ -14,3 +14,23 @@
 4. My choice is secret until we've both chosen. Then we hear the same thing.
 5. Every valley can be cleared without losing an animal.
 6. No animal is lost without warning: the ice always cracks at least a breath before it breaks.
+
+## Other rules that a player would notice
+- A valley's ending comes when no animal is still astray, or when both players choose `dawn` in the
+  same breath. A `dawn` from just one is a rest, and both hear that it was wanted.
+- After an ending, the pair goes on only if both type `next`, with or without losses. If either types
+  `again`, they sing the same valley. The final count uses each valley's last night.
+- Only the blueprint shows cracking ice. It marks the spot for as long as an animal stands there,
+  and that and the hole that a lost one leaves are all that it shows of the herd.
+- The blue shows the animals and their tracks, but not the herder or home.
+- The herder can reach any stone within a breath. Animals don't block each other.
+- The echo sings from the herder's last place, mirrored east for west. An animal that hears its
+  pitch from both singers follows the nearer, and the herder in a tie.
+- A choice can be changed until the partner has chosen. There's no time limit on a breath.
+- Strangers are paired in the order that they came. If one leaves, the other's game ends.
+- Friends' words are ASCII letters and digits, in either case. They begin in the deeper of the
+  valleys that they ask for. If one leaves, the night is kept while the other stays, and anyone who
+  has the word can take the empty part. A choice that was waiting is forgotten.
+- A visitor with no part is disconnected after 15 silent minutes. Anyone is, if they stop reading
+  what they're sent. A line of over 256 bytes is ignored.
+- Drawings have ANSI colors until a player types `plain`.
