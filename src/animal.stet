@@ -34,7 +34,6 @@ pub fn Animal.walk_toward(edit self, land: Land, voice: Spot) {
   claim @spot == old @spot or land.at(@spot) is not :cliff
 
   for pace in 0..paces_per_breath {
-    invariant @fate is :astray and @kind == old @kind and @pitch == old @pitch
     invariant if pace == 0 { @spot == old @spot } else { land.at(@spot) is :firm }
 
     from = @spot

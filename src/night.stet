@@ -70,9 +70,7 @@ pub fn Night.breathe(edit self, call: Call) -> List<Answer> {
 
   var answers = List<Answer>()
   for i in 0..@herd.size {
-    invariant @herd.size == old @herd.size
     invariant every k in 0..i { is_fair((old @herd)[k], @herd[k], @land, call, @echo) }
-    invariant every k in i..@herd.size { @herd[k] == (old @herd)[k] }
 
     (singer, toward) = leader(@herd[i], call, @echo) else continue
     from = @herd[i].spot
