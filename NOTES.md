@@ -5,6 +5,8 @@
   overlays its two drawings. A pair may then sing that valley again, knowing both.
 - How much may the two hear? They're one herder, so both hear the same words: the note, who
   answered it, and roughly from where. Without that, the drone could only guess where to stand.
+- Who is "a player"? There are no accounts, so here it's a connection. Someone who connects again,
+  or who opens the same valley in another camp, can still see both of its drawings.
 
 ## Rules that must always hold
 1. The overtone is always a true harmonic of the drone.
@@ -31,6 +33,7 @@
 - Friends' words are ASCII letters and digits, in either case. They begin in the deeper of the
   valleys that they ask for. If one leaves, the night is kept while the other stays, and anyone who
   has the word can take the empty part. A choice that was waiting is forgotten.
+- Until a night ends, a connection that has had one part in it is refused the other.
 - A visitor with no part is disconnected after 15 silent minutes. Anyone is, if they stop reading
   what they're sent. A line of over 256 bytes is ignored.
 - Drawings have ANSI colors until a player types `plain`.

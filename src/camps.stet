@@ -2,8 +2,9 @@
 // be sent.
 import shared_state { KeyQueue, SharedState, Table, Tx, Visitor }
 import tasks
+import ./camp { Camp, PlayerId }
 import ./command { Word }
-import ./duet { Duet, Move }
+import ./duet { Move }
 import ./guide
 import ./page { Block }
 import ./screen
@@ -16,8 +17,6 @@ const output_added = tasks.Notify.new()
 
 pub shared port Shared = SharedState<Camps>
 
-pub type PlayerId = Int
-
 // Strangers' camps go by the player who came first.
 type CampId = friends(Word) | strangers(PlayerId)
 
@@ -25,12 +24,9 @@ data Seat { camp: CampId, part: Part }
 pub data Outbox { blocks: List<Block> = [], is_last: Bool = false }
 data Player { seat: Seat? = none, outbox: Outbox = Outbox {} }
 
-// A camp lasts for as long as somebody is in it.
-data Camp { pair: Duet, singers: Map<Part, PlayerId> = Map(), has_begun: Bool = false }
-
 pub type Camps {
   players: Table<PlayerId, Player> = Table(),
-  camps: Table<CampId, Camp> = Table(),
+  camps: Table<CampId, Camp> = Table(),  // Each lasts for as long as somebody is in it.
   // Strangers who have no partner yet. They all want the same part, or they'd have been paired.
   waiting: KeyQueue<CampId> = KeyQueue(),
   last_id: PlayerId = 0,
@@ -80,7 +76,6 @@ pub fn Camps.disconnect(edit self, edit tx: Tx, id: PlayerId) {
   @players.remove(id)
 }
 
-// A pair begins in the deeper of the valleys that they ask for.
 pub fn Camps.join(
   edit self,
   edit tx: Tx,
@@ -94,25 +89,23 @@ pub fn Camps.join(
   }
 
   camp_id: CampId = if word is some(agreed) { :friends(agreed) } else { @stranger_camp(id, part) }
-  if not @camps.has(camp_id) { @camps.put(camp_id, Camp { pair: Duet(valley) }) }
+  if not @camps.has(camp_id) { @camps.put(camp_id, Camp(valley)) }
   edit camp = @camps.at_to_edit(camp_id)
-  if camp.singers.has(part) {
-    return @tell(edit tx, id, "Somebody is already singing the {part.name} by that word.")
+  camp.forget_witnesses(witness => @players.has(witness))
+  if camp.admit(id, part, valley) is some(denial) {
+    return @tell(edit tx, id, guide.denial_text(denial, part))
   }
 
-  if not camp.has_begun and valley > camp.pair.valley { camp.pair = Duet(valley) }
-  camp.singers[part] = id
-  if camp.singers.size == 2 { camp.has_begun = true }
   @players.at_to_edit(id).seat = Seat { camp: camp_id, part }
 
-  Camp { pair, singers, .. } = copy @camps.at(camp_id)
-  if singers.size < 2 {
+  joined = copy @camps.at(camp_id)
+  if joined.singers.size < 2 {
     return @tell(edit tx, id, guide.waiting_for(part.other(), word))
   }
 
-  for their_part, singer in singers {
+  for their_part, singer in joined.singers {
     @tell(edit tx, singer, guide.introduction(their_part))
-    @show(edit tx, singer, screen.arrive(pair, their_part))
+    @show(edit tx, singer, screen.arrive(joined.pair, their_part))
   }
 }
 
@@ -150,12 +143,14 @@ pub fn Camps.look(edit self, edit tx: Tx, id: PlayerId) {
 
 pub fn Camps.play(edit self, edit tx: Tx, id: PlayerId, move: Move) {
   seat = @seat_in_duet(edit tx, id) else return
-  outcome = @camps.at_to_edit(seat.camp).pair.play(seat.part, move)
+  outcome = @camps.at_to_edit(seat.camp).play(seat.part, move)
 
-  Camp { pair, singers, .. } = copy @camps.at(seat.camp)
+  camp = copy @camps.at(seat.camp)
   is_secret = outcome is :held | :refused(_)
-  for part, singer in singers {
-    if singer == id or not is_secret { @show(edit tx, singer, screen.report(pair, part, outcome)) }
+  for part, singer in camp.singers {
+    if singer == id or not is_secret {
+      @show(edit tx, singer, screen.report(camp.pair, part, outcome))
+    }
   }
 
   if outcome is :finished { @strike_camp(edit tx, seat.camp) }
@@ -170,8 +165,7 @@ pub fn Camps.leave(edit self, edit tx: Tx, id: PlayerId) {
 fn Camps.vacate(edit self, edit tx: Tx, id: PlayerId) {
   seat = @players.at_to_edit(id).seat.take() else return
   edit camp = @camps.at_to_edit(seat.camp)
-  camp.singers.swap_remove(seat.part)
-  camp.pair.forget_choice()
+  camp.release(seat.part)
 
   partner: PlayerId =
     camp.singers.get(seat.part.other()) else return @strike_camp(edit tx, seat.camp)

@@ -1,4 +1,5 @@
 // What a player is told about how to play.
+import ./camp { Denial }
 import ./voice { Drone, Harmonic, Part }
 
 pub const welcome = """
@@ -22,6 +23,14 @@ pub const how_to_join = """
 pub fn waiting_for(part: Part, word: Str?) -> Text {
   agreed = word else return "You listen for someone to sing the {part.name}..."
   "You listen for your friend, who should type `{part.name} {agreed}`..."
+}
+
+pub fn denial_text(denial: Denial, part: Part) -> Text {
+  match denial {
+    :seat_taken => "Somebody is already singing the {part.name} by that word."
+    :has_seen_other_part =>
+      "You have seen this night as the {part.other().name}. Until it ends, that is your part."
+  }
 }
 
 pub fn introduction(part: Part) -> Str {

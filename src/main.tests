@@ -133,6 +133,41 @@ test "a friend who loses their connection comes back to the same night" with sce
   })
 }
 
+// Leaves cy alone in the camp, as `part`, which bo had when the night began.
+fn hand_camp_to_cy(part: voice.Part) {
+  _ = send("ann", "{part.other().name} birch\n")
+  _ = send("bo", "{part.name} birch\nleave\n")
+  _ = send("cy", "{part.name} birch\n")
+  _ = send("ann", "leave\n")
+}
+
+test "nobody takes the other part in a night whose drawing they've seen" with scenarios {
+  with_server(() => {
+    part = each(voice.Part.all)
+    hand_camp_to_cy(part)
+    _ = receive("bo")
+    refused = send("bo", "{part.other().name} birch\nlook\n")
+    expect not refused.contains("+---")
+    expect refused.contains("You have seen this night as the {part.name}.")
+    expect send("ann", "{part.other().name} birch\n").contains("Breath 1")
+  })
+}
+
+test "parts can be changed once a night has ended, and in a later one" with scenarios {
+  with_server(() => {
+    hand_camp_to_cy(:overtone)
+    _ = send("ann", "drone birch\ndawn\n")
+    _ = send("cy", "dawn\n")
+    is_later = each(false, true)
+    if is_later {
+      for name in ["ann", "cy"] { _ = send(name, "again\n") }
+    }
+
+    _ = send("ann", "leave\n")
+    expect send("bo", "drone birch\n").contains(if is_later { "Breath 1" } else { "The fog lifts" })
+  })
+}
+
 test "when a stranger leaves, their partner can find another" with scenarios {
   with_server(() => {
     _ = meet("")

@@ -3,7 +3,8 @@ import net
 import shared_state
 import tasks
 import server/listener
-import ./camps { PlayerId, Shared }
+import ./camp { PlayerId }
+import ./camps { Shared }
 import ./command
 import ./guide
 import ./page
