@@ -57,12 +57,34 @@ pub fn Land.stone(self, label: u8) -> Spot? {
   @stones.first_where(stone => stone.label == label)?.spot
 }
 
+// A pace is to a neighboring spot that's no cliff, and takes neither axis away from the voice.
+pub spec fn Land.is_pace(self, from: Spot, to: Spot, voice: Spot) -> Bool {
+  to != from
+    and @ground[to.y][to.x] is not :cliff
+    and is_step(from.x, to.x, voice.x)
+    and is_step(from.y, to.y, voice.y)
+}
+
+spec fn is_step(from: Int, to: Int, goal: Int) -> Bool {
+  to == from or (to == from + 1 and from < goal) or (to == from - 1 and from > goal)
+}
+
+pub spec fn Land.has_no_pace(self, from: Spot, voice: Spot) -> Bool {
+  every to: Spot { not @is_pace(from, to, voice) }
+}
+
 // Returns the next pace toward a voice. It's straight at the voice if it can be, and otherwise
 // along the cliff that's in the way. Animals feel a cliff, but can't tell ice from snow.
 pub fn Land.pace_toward(self, from: Spot, voice: Spot) -> Spot? {
   claim if result is some(to) { @at(to) is not :cliff }
   claim if result is some(to) { (to.x - from.x).abs() <= 1 and (to.y - from.y).abs() <= 1 }
   claim if result is some(to) { to.distance_squared(voice) < from.distance_squared(voice) }
+  claim if result is some(to) { @is_pace(from, to, voice) } else { @has_no_pace(from, voice) }
+
+  // It's diagonal whenever it can be.
+  claim every to: Spot {
+    if @is_pace(from, to, voice) and to.x != from.x and to.y != from.y { result == to }
+  }
 
   east = voice.x - from.x
   south = voice.y - from.y

@@ -58,24 +58,68 @@ spec fn is_fair(before: Animal, after: Animal, land: Land, call: Call, echo: Cal
   (is_called or after == before) and (was_warned or after.fate is not :lost)
 }
 
+// Whatever is sung, an animal stays itself, goes at most two spots, and keeps out of the cliffs.
+spec fn is_in_reach(before: Animal, after: Animal, land: Land) -> Bool {
+  after.kind == before.kind
+    and after.pitch == before.pitch
+    and (after.spot.x - before.spot.x).abs() <= 2
+    and (after.spot.y - before.spot.y).abs() <= 2
+    and (after.spot == before.spot or land.at(after.spot) is not :cliff)
+}
+
+// What one breath has to do: a called animal follows the nearer singer, or the herder in a tie.
+spec fn has_come(before: Animal, after: Animal, land: Land, call: Call, echo: Call?) -> Bool {
+  if before.fate is not :astray { return true }
+
+  hears_herder = sings(call, before.pitch)
+  if echo is some(other) and sings(other, before.pitch) {
+    to_herder = before.spot.distance_squared(call.from)
+    is_for_herder = hears_herder and to_herder <= before.spot.distance_squared(other.from)
+    animal.has_followed(before, after, land, if is_for_herder { call.from } else { other.from })
+  } else {
+    not hears_herder or animal.has_followed(before, after, land, call.from)
+  }
+}
+
+// Returns none if the animal isn't called. No other animal has any say in it.
+fn answer_of(stray: Animal, land: Land, call: Call, echo: Call?) -> Answer? {
+  claim is_fair(stray, result?.animal else stray, land, call, echo)
+  claim is_in_reach(stray, result?.animal else stray, land)
+  claim has_come(stray, result?.animal else stray, land, call, echo)
+
+  (singer, toward) = try leader(stray, call, echo)
+  var after = copy stray
+  after.walk_toward(land, toward)
+  Answer { animal: after, singer, has_moved: after.spot != stray.spot }
+}
+
 // Sings one breath, along with the echo of the last, and returns who answered.
 pub fn Night.breathe(edit self, call: Call) -> List<Answer> {
   // Only its own pitch moves an animal, and only one that was already on the ice can be lost.
   claim @herd.size == old @herd.size
   claim every i in 0..@herd.size { is_fair((old @herd)[i], @herd[i], @land, call, old @echo) }
+  claim every i in 0..@herd.size { is_in_reach((old @herd)[i], @herd[i], @land) }
+  claim every i in 0..@herd.size { has_come((old @herd)[i], @herd[i], @land, call, old @echo) }
 
-  // The cliffs return just this breath, and only in the valleys that have an echo.
+  // The cliffs return just this breath, mirrored, and only in the valleys that have an echo.
   claim (@echo is not none) == (@has_echo and call.sound is not :silence)
   claim if @echo is some(echo) { echo.sound == call.sound }
+  claim if @echo is some(echo) {
+    echo.from.x + call.from.x == land.width - 1 and echo.from.y == call.from.y
+  }
+
+  claim @stance == call.from and @breaths == old @breaths + 1
+  claim @land == old @land and @has_echo == old @has_echo and @is_dawn == old @is_dawn
 
   var answers = List<Answer>()
   for i in 0..@herd.size {
     invariant every k in 0..i { is_fair((old @herd)[k], @herd[k], @land, call, @echo) }
+    invariant every k in 0..i { is_in_reach((old @herd)[k], @herd[k], @land) }
+    invariant every k in 0..i { has_come((old @herd)[k], @herd[k], @land, call, @echo) }
 
-    (singer, toward) = leader(@herd[i], call, @echo) else continue
-    from = @herd[i].spot
-    @herd[i].walk_toward(@land, toward)
-    answers.push(Answer { animal: @herd[i], singer, has_moved: @herd[i].spot != from })
+    answer = answer_of(@herd[i], @land, call, @echo) else continue
+    @herd[i] = answer.animal
+    answers.push(answer)
   }
 
   is_returned = @has_echo and call.sound is not :silence
