@@ -28,6 +28,7 @@ pub type Duet {
   pub readonly tally: Tally = Tally {},
   first_choice: (Part, Move)? = none,  // private, so that nothing that's shown can depend on it
 }
+  claim if @first_choice is some((who, move)) { is_allowed(@tonight, who, move) }
 
 pub fn Duet.new(valley: valleys.Number) -> Duet {
   Duet { valley, tonight: valleys.numbered(valley).nightfall() }
@@ -35,7 +36,49 @@ pub fn Duet.new(valley: valleys.Number) -> Duet {
 
 pub fn Duet.has_chosen(self, part: Part) -> Bool { @first_choice is some((who, _)) and who == part }
 
+spec fn Duet.choice_of(self, part: Part) -> Move? {
+  if @first_choice is some((who, move)) and who == part { move } else { none }
+}
+
 pub fn Duet.forget_choice(edit self) { @first_choice = none }
+
+// The moves that `help` offers each part.
+spec fn is_allowed(tonight: Night, part: Part, move: Move) -> Bool {
+  is_ending = tonight.is_over()
+  match move {
+    :next | :again => is_ending
+    :dawn | :rest(none) => not is_ending
+    :shape(_) => not is_ending and part is :overtone
+    :hum(_, none) => not is_ending and part is :drone
+    :hum(_, some(label)) | :rest(some(label)) =>
+      not is_ending and part is :drone and tonight.land.stone(label) is not none
+  }
+}
+
+// The drone's note from the drone's stone, with the overtone's harmonic on it.
+spec fn is_chosen_call(call: Call, tonight: Night, below: Move, above: Move) -> Bool {
+  is_chosen_sound = match (below, above) {
+    (:hum(drone, _), :shape(harmonic)) => call.sound == :full(drone, harmonic)
+    (:hum(drone, _), _) => call.sound == :bare(drone)
+    else => call.sound is :silence
+  }
+
+  is_chosen_sound and match below {
+    :hum(_, some(label)) | :rest(some(label)) => tonight.land.stone(label) == call.from
+    else => call.from == tonight.stance
+  }
+}
+
+// What has to come of two choices, during a night.
+spec fn is_sung(outcome: Outcome, tonight: Night, below: Move, above: Move) -> Bool {
+  if below is :dawn and above is :dawn { return outcome is :dawned }
+
+  outcome is :breathed(breath)
+    and is_chosen_call(breath.call, tonight, below, above)
+    and breath.echo == tonight.echo?.sound
+    and breath.has_walked == (breath.call.from != tonight.stance)
+    and breath.is_dawn_wanted == (below is :dawn or above is :dawn)
+}
 
 fn stone_of(move: Move) -> u8? {
   match move {
@@ -69,6 +112,27 @@ pub fn Duet.play(edit self, part: Part, move: Move) -> Outcome {
   claim if not (old self).has_chosen(part.other()) { result is :held | :refused(_) }
   claim if result is :held | :refused(_) { @tonight == old @tonight and @valley == old @valley }
 
+  // A move is refused just if it isn't allowed, and then any earlier choice stands.
+  claim (result is :refused(_)) == not is_allowed(old @tonight, part, move)
+  claim if result is :refused(_) { identical(self, old self) }
+
+  // What's sung is this move and the partner's latest, and the night takes just that breath.
+  claim if result is :held { @choice_of(part) == move }
+  claim if (old self).choice_of(part.other()) is some(theirs) and result is not :refused(_) {
+    (below, above) = if part is :drone { (move, theirs) } else { (theirs, move) }
+    if old @tonight.is_over() {
+      result is :night_fell | :finished
+        and @valley
+          == old @valley + Int(result is :night_fell and move is :next and theirs is :next)
+    } else {
+      is_sung(result, old @tonight, below, above) and @valley == old @valley
+    }
+  }
+
+  claim if result is :breathed(breath) { @tonight == (old @tonight).after(breath.call) }
+  claim if result is :dawned { @tonight.is_over() and @tonight.herd == old @tonight.herd }
+  claim if result is :night_fell { @tonight == valleys.numbered(@valley).nightfall() }
+
   // A choice is held only until the partner's, and is never used twice.
   claim if result is :held {
     @has_chosen(part) and not (old self).has_chosen(part.other())
@@ -81,9 +145,8 @@ pub fn Duet.play(edit self, part: Part, move: Move) -> Outcome {
   if refusal(@tonight, part, move) is some(reason) { return :refused(reason) }
   if @first_choice is some((who, theirs)) and who != part {
     (below, above) = if part is :drone { (move, theirs) } else { (theirs, move) }
-    outcome = if @tonight.is_over() { @move_on(below, above) } else { @sing(below, above) }
     @first_choice = none
-    return outcome
+    return if @tonight.is_over() { @move_on(below, above) } else { @sing(below, above) }
   }
 
   @first_choice = (part, move)
@@ -91,6 +154,8 @@ pub fn Duet.play(edit self, part: Part, move: Move) -> Outcome {
 }
 
 fn Duet.sing(edit self, below: Move, above: Move) -> Outcome {
+  proved require @first_choice is none
+
   claim result is :breathed(_) | :dawned
 
   // The note takes a drone from the one player and a harmonic from the other.
@@ -120,6 +185,8 @@ fn Duet.sing(edit self, below: Move, above: Move) -> Outcome {
 
 // Nobody is taken from a valley that they want to try again.
 fn Duet.move_on(edit self, below: Move, above: Move) -> Outcome {
+  proved require @first_choice is none
+
   claim result is :night_fell | :finished
 
   if below is :next and above is :next {

@@ -54,6 +54,9 @@ pub fn Land.from_map(map: [Text]) -> Land {
 pub fn Land.at(self, spot: Spot) -> Ground { @ground[spot.y][spot.x] }
 
 pub fn Land.stone(self, label: u8) -> Spot? {
+  claim (result is none) == @stones.all(stone => stone.label != label)
+  claim if result is some(spot) { @stones.has(Stone { label, spot }) }
+
   @stones.first_where(stone => stone.label == label)?.spot
 }
 

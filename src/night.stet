@@ -128,3 +128,10 @@ pub fn Night.breathe(edit self, call: Call) -> List<Answer> {
   @breaths += 1
   answers
 }
+
+// The night as it would be after one more breath.
+pub fn Night.after(self, call: Call) -> Night {
+  var next = copy self
+  _ = next.breathe(call)
+  next
+}

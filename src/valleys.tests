@@ -52,8 +52,7 @@ fn dead_ends(start: Night, pitch: Int) -> List<Position> {
   while to_visit.pop() is some(here) {
     if here.is_over() { hopeful.push(position_of(here)) }
     for call in calls {
-      var next = copy here
-      _ = next.breathe(call)
+      next = here.after(call)
       if next.count(:lost) > 0 { continue }
       if not reached_from.has(position_of(next)) { to_visit.push(next) }
       reached_from.get_or_insert(position_of(next), []).push(position_of(here))
