@@ -6,8 +6,12 @@ import ./voice { Part }
 
 pub type Paper = blueprint | blue | overlay
 
-// Each spot is three characters wide.
 pub data Drawing { paper: Paper, rows: List<Text>, legend: List<Text> }
+
+// How one spot is drawn.
+type Cell = Text where it.size == 3
+
+const crack_warning = " *  THE ICE IS CRACKING under something. A step onto more ice will break it."
 
 // The only way to a drawing, so that a player can't be handed the wrong one.
 pub fn drawing_for(tonight: Night, part: Part) -> Drawing {
@@ -15,6 +19,15 @@ pub fn drawing_for(tonight: Night, part: Part) -> Drawing {
   claim if not tonight.is_over() and part is :overtone { result == blue(tonight.herd) }
   claim if not tonight.is_over() and part is :drone {
     result == blueprint(tonight.land, ice_marks(tonight), tonight.stance, tonight.echo?.from)
+  }
+
+  // The drone is warned of every animal on the ice, whatever else is on its spot.
+  claim if not tonight.is_over() and part is :drone {
+    every stray in tonight.herd {
+      if is_on_ice(stray, tonight.land) {
+        middle_of(result.rows, stray.spot) == '*' and result.legend.has(crack_warning)
+      }
+    }
   }
 
   if tonight.is_over() { return overlay(tonight.land, tonight.herd) }
@@ -44,6 +57,15 @@ pub proof fn overtone_sees_only_herd(a: Night, b: Night) {
   }
 }
 
+spec fn is_on_ice(stray: Animal, ground: Land) -> Bool {
+  stray.fate is :astray and ground.at(stray.spot) is :ice
+}
+
+// The character that's drawn in the middle of a spot.
+spec fn middle_of(rows: [Text], spot: Spot) -> u8? {
+  (try rows.get(1 + spot.y)).get(2 + 3 * spot.x)
+}
+
 data IceMarks { cracks: List<Spot>, holes: List<Spot> }
 
 fn ice_marks(tonight: Night) -> IceMarks {
@@ -62,13 +84,34 @@ fn ice_marks(tonight: Night) -> IceMarks {
   }
 }
 
-fn framed(cell: fn(Spot) -> Text) -> List<Text> {
+fn framed_row(cells: [Cell]) -> Text {
+  claim every x, cell in cells { result.get(2 + 3 * x) == cell[1] }
+
+  var row = "|"
+  for x, cell in cells {
+    invariant row.size == 1 + 3 * x
+    invariant every done in 0..x { row[2 + 3 * done] == cells[done][1] }
+
+    row.add(cell)
+  }
+
+  row + "|"
+}
+
+fn framed(cell: fn(Spot) -> Cell) -> List<Text> {
+  claim every spot: Spot {
+    if cell(spot) returns drawn { middle_of(result, spot) == drawn[1] }
+  }
+
   edge = "+{"---".repeat(land.width)}+"
   var rows: List<Text> = [edge]
   for y in 0..land.height {
-    var row = "|"
-    for x in 0..land.width { row.add(cell(Spot { x, y })) }
-    rows.push("{row}|")
+    invariant rows.size == 1 + y
+    invariant every spot: Spot {
+      if spot.y < y and cell(spot) returns drawn { middle_of(rows, spot) == drawn[1] }
+    }
+
+    rows.push(framed_row(List.filled_by(land.width, x => cell(Spot { x, y }))))
   }
 
   rows.push(edge)
@@ -88,7 +131,7 @@ table shading(ground: land.Ground) -> Str {
 }
 
 // Centers one mark between two of `side`. More marks take the sides' places.
-fn cell_of(marks: Str, side: Str) -> Text {
+fn cell_of(marks: Str, side: Str) -> Cell {
   match marks.size {
     0 => side.repeat(3)
     1 => "{side}{marks}{side}"
@@ -98,35 +141,41 @@ fn cell_of(marks: Str, side: Str) -> Text {
   }
 }
 
+// A crack is drawn over a hole, and between either singer's brackets.
+fn blueprint_cell(ground: Land, marks: IceMarks, stance: Spot, echo: Spot?, spot: Spot) -> Cell {
+  claim if marks.cracks.has(spot) { result[1] == '*' }
+
+  side = shading(ground.at(spot))
+  middle: Text = if marks.cracks.has(spot) {
+    "*"
+  } else if marks.holes.has(spot) {
+    "O"
+  } else {
+    stone_label(ground, spot) else if side == " " { "." } else { side }
+  }
+
+  if spot == stance {
+    "[{middle}]"
+  } else if spot == echo {
+    "({middle})"
+  } else {
+    cell_of(middle, side)
+  }
+}
+
 fn blueprint(ground: Land, marks: IceMarks, stance: Spot, echo: Spot?) -> Drawing {
-  rows = framed(spot => {
-    side = shading(ground.at(spot))
-    middle: Text = if marks.cracks.has(spot) {
-      "*"
-    } else if marks.holes.has(spot) {
-      "O"
-    } else {
-      stone_label(ground, spot) else if side == " " { "." } else { side }
-    }
+  claim every spot in marks.cracks {
+    middle_of(result.rows, spot) == '*' and result.legend.has(crack_warning)
+  }
 
-    if spot == stance {
-      "[{middle}]"
-    } else if spot == echo {
-      "({middle})"
-    } else {
-      cell_of(middle, side)
-    }
-  })
-
+  rows = framed(spot => blueprint_cell(ground, marks, stance, echo, spot))
   var legend: List<Text> = ["[ ] you   H home   1 a stone   ### cliff   ~~~ thin ice"]
   if echo is not none {
     legend.push("( ) where the other singer will be, this breath")
   }
 
   if not marks.holes.is_empty() { legend.push(" O  open water") }
-  if not marks.cracks.is_empty() {
-    legend.push(" *  THE ICE IS CRACKING under something. A step onto more ice will break it.")
-  }
+  if not marks.cracks.is_empty() { legend.push(crack_warning) }
 
   Drawing { paper: :blueprint, rows, legend }
 }

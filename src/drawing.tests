@@ -69,6 +69,33 @@ test "the blueprint shows where the echo will sing from" {
   expect rows[7] == "|######### . [H] . ### .  .  . (.) . #########|"
 }
 
+// A lake with a hole in it, where the goat and the yak both stepped.
+fn holed_lake(yak: animal.Fate) -> Night {
+  spot = Spot { x: 10, y: 3 }
+  herd: List<Animal> = [
+    Animal { kind: :goat, pitch: 1500, spot, fate: :lost },
+    Animal { kind: :yak, pitch: 960, spot, fate: yak },
+    Animal { kind: :ewe, pitch: 1200, spot: Spot { x: 13, y: 3 } },
+  ]
+  Night(valleys.numbered(2).nightfall().land, herd, has_echo: true)
+}
+
+test "a crack shows over a hole, and where either singer stands" {
+  (singer_x, drawn) = each((0, "~*~"), (4, "(*)"), (10, "[*]"))
+  tonight = holed_lake(:astray).after(Call { sound: :bare(:low), from: Spot { x: singer_x, y: 3 } })
+  drawing = drawing_for(tonight, :drone)
+  expect drawing.rows[4][31..34] == drawn
+  expect drawing.legend.last_items(2) == [" O  open water", crack_warning]
+}
+
+test "a hole alone is no warning, and the blue says who is gone" {
+  for_drone = shown(holed_lake(:lost), :drone)
+  expect for_drone.contains("~O~") and not for_drone.contains("*")
+
+  for_overtone = shown(holed_lake(:lost), :overtone)
+  expect for_overtone.contains("Y yak      is gone") and for_overtone.count("Y") == 1
+}
+
 test "a spot is three characters wide, however many animals share it" {
   expect cell_of("RYMF"[..each(0..=4)], "~").size == 3
 }

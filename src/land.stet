@@ -17,7 +17,8 @@ pub fn Spot.distance_squared(self, other: Spot) -> Int {
 pub type Ground = firm | ice | cliff | home
 
 // A place where the herder can stand. Home is one too, with the label 'H'.
-pub data Stone { label: u8, spot: Spot }
+pub data Stone { label: Label, spot: Spot }
+pub type Label = u8 where it < 128  // ASCII, so that it takes one place in a drawing
 
 pub data Land { ground: [[Ground; width]; height], stones: List<Stone> }
 
@@ -55,7 +56,9 @@ pub fn Land.at(self, spot: Spot) -> Ground { @ground[spot.y][spot.x] }
 
 pub fn Land.stone(self, label: u8) -> Spot? {
   claim (result is none) == @stones.all(stone => stone.label != label)
-  claim if result is some(spot) { @stones.has(Stone { label, spot }) }
+  claim if result is some(spot) {
+    @stones.any(stone => stone.label == label and stone.spot == spot)
+  }
 
   @stones.first_where(stone => stone.label == label)?.spot
 }
