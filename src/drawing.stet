@@ -57,6 +57,17 @@ pub proof fn overtone_sees_only_herd(a: Night, b: Night) {
   }
 }
 
+// Whether two nights agree in all that one part may see.
+pub spec fn look_alike(a: Night, b: Night, part: Part) -> Bool {
+  match part {
+    :drone => a.land == b.land
+      and a.stance == b.stance
+      and a.echo == b.echo
+      and ice_marks(a) == ice_marks(b)
+    :overtone => a.herd == b.herd
+  }
+}
+
 spec fn is_on_ice(stray: Animal, ground: Land) -> Bool {
   stray.fate is :astray and ground.at(stray.spot) is :ice
 }
@@ -71,6 +82,14 @@ data IceMarks { cracks: List<Spot>, holes: List<Spot> }
 fn ice_marks(tonight: Night) -> IceMarks {
   claim every spot in result.cracks { tonight.land.at(spot) is :ice }
   claim every spot in result.holes { tonight.land.at(spot) is :ice }
+  claim every spot in result.cracks {
+    any stray in tonight.herd { stray.fate is :astray and stray.spot == spot }
+  }
+
+  claim every spot in result.holes {
+    any stray in tonight.herd { stray.fate is :lost and stray.spot == spot }
+  }
+
   claim every stray in tonight.herd {
     if stray.fate is :astray and tonight.land.at(stray.spot) is :ice {
       result.cracks.has(stray.spot)

@@ -1,0 +1,61 @@
+// Proves that what a player is shown can't depend on their partner's drawing or waiting choice.
+// Each proof compares two duets that differ only in those. Nothing calls this code.
+import ./drawing
+import ./duet { Duet, Move, Outcome }
+import ./hearing
+import ./screen
+import ./voice { Part }
+
+// Before an ending, this is all that a player may know: their own drawing, and what both are told.
+spec fn seem_alike(a: Duet, b: Duet, part: Part) -> Bool {
+  not a.tonight.is_over()
+    and not b.tonight.is_over()
+    and drawing.look_alike(a.tonight, b.tonight, part)
+    and a.valley == b.valley
+    and a.tally == b.tally
+    and a.tonight.breaths == b.tonight.breaths
+    and a.tonight.count(:astray) == b.tonight.count(:astray)
+    and a.tonight.echo?.sound == b.tonight.echo?.sound
+}
+
+pub proof fn looking_tells_no_more(a: Duet, b: Duet, part: Part) {
+  require seem_alike(a, b, part)
+
+  claim if screen.look(a, part) returns first {
+    if screen.look(b, part) returns second { first == second }
+  }
+}
+
+pub proof fn arriving_tells_no_more(a: Duet, b: Duet, part: Part) {
+  require seem_alike(a, b, part)
+
+  claim if screen.arrive(a, part) returns first {
+    if screen.arrive(b, part) returns second { first == second }
+  }
+}
+
+pub proof fn a_report_tells_no_more(a: Duet, b: Duet, part: Part, in_a: Outcome, in_b: Outcome) {
+  require seem_alike(a, b, part)
+  require in_a == in_b
+    or (in_a is :breathed(one) and in_b is :breathed(other) and hearing.sound_alike(one, other))
+
+  claim if screen.report(a, part, in_a) returns first {
+    if screen.report(b, part, in_b) returns second { first == second }
+  }
+
+  looking_tells_no_more(a, b, part)
+  arriving_tells_no_more(a, b, part)
+  if in_a is :breathed(one) and in_b is :breathed(other) {
+    hearing.only_a_bearing_is_heard(one, other)
+  }
+}
+
+// A refusal costs no breath, so it mustn't let a player ask about the valley, or their partner.
+pub fn a_refusal_tells_no_more(edit a: Duet, edit b: Duet, part: Part, move: Move) -> Bool {
+  proved require seem_alike(a, b, part)
+  claim result
+
+  in_a = a.play(part, move)
+  in_b = b.play(part, move)
+  in_a is not :refused(_) or in_a == in_b
+}
