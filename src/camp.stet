@@ -48,11 +48,17 @@ pub fn Camp.admit(edit self, id: PlayerId, part: Part, valley: valleys.Number) -
 }
 
 pub fn Camp.release(edit self, part: Part) {
+  // Nobody inherits a choice.
+  claim not @singers.has(part) and not @pair.has_chosen(:drone) and not @pair.has_chosen(:overtone)
+
   @singers.swap_remove(part)
   @pair.forget_choice()
 }
 
 pub fn Camp.play(edit self, part: Part, move: Move) -> Outcome {
+  claim before Duet.play(_, who, played) { who == part and played == move }
+  claim Duet.play.calls.size == 1 and Duet.play returned result
+
   outcome = @pair.play(part, move)
   if outcome is :night_fell {
     @witnesses.retain((id, theirs) => @singers.get(theirs) == id)

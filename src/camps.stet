@@ -4,15 +4,16 @@ import shared_state { KeyQueue, SharedState, Table, Tx, Visitor }
 import tasks
 import ./camp { Camp, PlayerId }
 import ./command { Word }
-import ./duet { Move }
+import ./duet { Move, Outcome }
 import ./guide
 import ./page { Block }
-import ./screen
+import ./screen { Occasion }
 import ./valleys
 import ./voice { Part }
 
 // A player who falls further behind than this, in blocks, is disconnected.
 const max_outbox_size = 100
+const too_far_behind = "You have fallen too far behind."
 const output_added = tasks.Notify.new()
 
 pub shared port Shared = SharedState<Camps>
@@ -45,23 +46,62 @@ pub fn output_for(id: PlayerId) -> tasks.Notify { output_added.derive(id) }
 pub fn Camps.has_output(self, id: PlayerId) -> Bool { not @players.at(id).outbox.blocks.is_empty() }
 
 pub fn Camps.take_outbox(edit self, id: PlayerId) -> Outbox {
+  claim (old @players).get(id)?.outbox == result
+  claim every other: PlayerId {
+    other == id or @players.get(other) == (old @players).get(other)
+  }
+
   replace(edit @players.at_to_edit(id).outbox, Outbox {})
 }
 
 pub fn Camps.is_seated(self, id: PlayerId) -> Bool { @players.at(id).seat is not none }
 
+// Whether the only change is that one player was sent these blocks, or was too far behind for them.
+spec fn Camps.has_sent(self, before: Camps, id: PlayerId, blocks: [Block]) -> Bool {
+  identical(@camps, before.camps)
+    and (every other: PlayerId {
+      other == id or @players.get(other) == before.players.get(other)
+    })
+    and @has_queued(before, id, blocks)
+}
+
+spec fn Camps.has_queued(self, before: Camps, id: PlayerId, blocks: [Block]) -> Bool {
+  before.players.get(id) is some(was)
+    and @players.get(id) is some(now)
+    and now.seat == was.seat
+    and if was.outbox.is_last {
+      now == was
+    } else if was.outbox.blocks.size + blocks.size > max_outbox_size {
+      now.outbox.is_last and now.outbox.blocks == was.outbox.blocks + [:words(too_far_behind)]
+    } else {
+      not now.outbox.is_last and now.outbox.blocks == was.outbox.blocks + blocks
+    }
+}
+
 fn Camps.show(edit self, edit tx: Tx, id: PlayerId, take blocks: List<Block>) {
+  claim @has_sent(old self, id, blocks)
+
   edit outbox = @players.at_to_edit(id).outbox
   if outbox.is_last { return }
   outbox.is_last = outbox.blocks.size + blocks.size > max_outbox_size
-  outbox.blocks.append(
-    if outbox.is_last { [:words("You have fallen too far behind.")] } else { blocks }
-  )
+  outbox.blocks.append(if outbox.is_last { [:words(too_far_behind)] } else { blocks })
   tx.wake_all(output_for(id))
 }
 
 pub fn Camps.tell(edit self, edit tx: Tx, id: PlayerId, text: Str) {
   @show(edit tx, id, [:words(text)])
+}
+
+// The only way to send a screen. One part picks both the screen and its reader.
+fn Camps.show_screen(edit self, edit tx: Tx, camp_id: CampId, part: Part, occasion: Occasion) {
+  claim (old @camps).get(camp_id) is some(camp)
+    and camp.singers.get(part) is some(id)
+    and @has_sent(old self, id, screen.compose(camp.pair, part, occasion))
+
+  camp = @camps.at(camp_id)
+  singer: PlayerId = camp.singers.get(part) else panic("only a filled seat is shown a screen")
+  blocks = screen.compose(camp.pair, part, occasion)
+  @show(edit tx, singer, blocks)
 }
 
 pub fn Camps.connect(edit self, edit tx: Tx) -> PlayerId {
@@ -98,14 +138,14 @@ pub fn Camps.join(
 
   @players.at_to_edit(id).seat = Seat { camp: camp_id, part }
 
-  joined = copy @camps.at(camp_id)
-  if joined.singers.size < 2 {
+  singers = copy @camps.at(camp_id).singers
+  if singers.size < 2 {
     return @tell(edit tx, id, guide.waiting_for(part.other(), word))
   }
 
-  for their_part, singer in joined.singers {
+  for their_part, singer in singers {
     @tell(edit tx, singer, guide.introduction(their_part))
-    @show(edit tx, singer, screen.arrive(joined.pair, their_part))
+    @show_screen(edit tx, camp_id, their_part, :arrival)
   }
 }
 
@@ -138,22 +178,42 @@ fn Camps.seat_in_duet(edit self, edit tx: Tx, id: PlayerId) -> Seat? {
 
 pub fn Camps.look(edit self, edit tx: Tx, id: PlayerId) {
   seat = @seat_in_duet(edit tx, id) else return
-  @show(edit tx, id, screen.look(@camps.at(seat.camp).pair, seat.part))
+  @show_screen(edit tx, seat.camp, seat.part, :look)
 }
 
 pub fn Camps.play(edit self, edit tx: Tx, id: PlayerId, move: Move) {
+  // A player moves only for their own part, and what's announced is what came of it.
+  claim before Camp.play(_, part, played) {
+    played == move and (old @players).get(id)?.seat?.part == part
+  }
+
+  claim before Camps.announce(_, _, mover, announced) {
+    (old @players).get(id)?.seat == mover and last Camp.play returned announced
+  }
+
   seat = @seat_in_duet(edit tx, id) else return
   outcome = @camps.at_to_edit(seat.camp).play(seat.part, move)
+  @announce(edit tx, seat, outcome)
+  if outcome is :finished { @strike_camp(edit tx, seat.camp) }
+}
 
-  camp = copy @camps.at(seat.camp)
-  is_secret = outcome is :held | :refused(_)
-  for part, singer in camp.singers {
-    if singer == id or not is_secret {
-      @show(edit tx, singer, screen.report(camp.pair, part, outcome))
+fn Camps.announce(edit self, edit tx: Tx, mover: Seat, outcome: Outcome) {
+  // A held or refused move reaches nobody else. Any other outcome reaches both players alike.
+  claim (old @camps).get(mover.camp) is some(camp) and every part: Part {
+    if part == mover.part or outcome is not :held | :refused(_) {
+      camp.singers.get(part) is some(id)
+        and @has_queued(old self, id, screen.compose(camp.pair, part, :move(outcome)))
+    } else {
+      every id: PlayerId {
+        camp.singers.get(mover.part) == id or @players.get(id) == (old @players).get(id)
+      }
     }
   }
 
-  if outcome is :finished { @strike_camp(edit tx, seat.camp) }
+  @show_screen(edit tx, mover.camp, mover.part, :move(outcome))
+  if outcome is not :held | :refused(_) {
+    @show_screen(edit tx, mover.camp, mover.part.other(), :move(outcome))
+  }
 }
 
 pub fn Camps.leave(edit self, edit tx: Tx, id: PlayerId) {

@@ -7,8 +7,13 @@ import net
 import tasks
 import server/listener
 import ./camps { Shared }
+import ./drawing
 import ./secrecy
 import ./talk
+
+// A drawing or a screen leaves only by `show_screen`, whose claim says who gets it.
+claim never uses drawing.drawing_for except [camps.Camps.show_screen]
+claim never uses camps.Camps.show except [camps.Camps.show_screen, camps.Camps.tell]
 
 data Options is cli.Cli {
   listen: net.Address,  // where players connect

@@ -7,6 +7,25 @@ import ./page { Block }
 import ./valleys
 import ./voice { Part }
 
+pub type Occasion = arrival | look | move(Outcome)
+
+pub fn compose(pair: Duet, part: Part, occasion: Occasion) -> List<Block> {
+  // Unless a move was only held or refused, or ends the game, it has the player's own drawing.
+  claim if occasion is not :move(:held | :refused(_) | :finished) {
+    result.has(:picture(drawing.drawing_for(pair.tonight, part)))
+  }
+
+  claim every block in result {
+    if block is :picture(sheet) { sheet == drawing.drawing_for(pair.tonight, part) }
+  }
+
+  match occasion {
+    :arrival => arrive(pair, part)
+    :look => look(pair, part)
+    :move(outcome) => report(pair, part, outcome)
+  }
+}
+
 // What a move's outcome is to one player. Their partner hears nothing of `:held` or `:refused`.
 pub fn report(pair: Duet, part: Part, outcome: Outcome) -> List<Block> {
   match outcome {

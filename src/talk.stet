@@ -26,6 +26,10 @@ fn disconnect(id: PlayerId) {
 }
 
 pub fn handle_connection(edit connection: listener.Connection) {
+  // A connection reads only its own player's outbox, and makes only that player's moves.
+  claim before camps.Camps.take_outbox(_, player) { last camps.Camps.connect returned player }
+  claim before camps.Camps.play(_, _, player, _) { last camps.Camps.connect returned player }
+
   visitor = Visitor { id: shared_state.change(Shared, (state, tx) => state.connect(edit tx)) }
   var has_color = true
   loop {
