@@ -1,3 +1,5 @@
+import ./drawing { Paper }
+
 type Action = join(Part, by_word: Bool) | play(Move) | leave | reconnect
 
 type Who = Int where 0 <= it < 5
@@ -47,6 +49,61 @@ test "whatever players do, their seats stay in order, and nothing is left behind
 
   for id in ids { state.disconnect(edit tx, id) }
   expect state.players.is_empty() and state.camps.is_empty() and state.waiting.is_empty()
+}
+
+// With three players and one word, seats change hands often.
+type Guest = Int where 0 <= it < 3
+type Visit = sit(Part) | leave | reconnect | look | both_sing(stone: Bool) | both_end(is_dawn: Bool)
+
+fn Camps.act_out(
+  edit self,
+  edit ids: List<PlayerId>,
+  who: Guest,
+  visit: Visit,
+  valley: valleys.Number,
+) {
+  var tx = Tx.for_test()
+  match visit {
+    :sit(part) => @join(edit tx, ids[who], part, "birch", valley)
+    :leave => @leave(edit tx, ids[who])
+    :reconnect => {
+      @disconnect(edit tx, ids[who])
+      ids[who] = @connect(edit tx)
+    }
+    :look => @look(edit tx, ids[who])
+    :both_sing(stone) => for id in ids {
+      @play(edit tx, id, :hum(:low, if stone { '1' } else { none }))
+      @play(edit tx, id, :shape(:tenth))
+    }
+    :both_end(is_dawn) => for id in ids {
+      @play(edit tx, id, if is_dawn { :dawn } else { :again })
+    }
+  }
+}
+
+// This goes only by what the players are sent, and knows nothing of seats or witnesses.
+test "however seats change hands, nobody is sent both drawings of a night before its ending" (
+  valley: valleys.Number,
+  visits: [(Guest, Visit)],
+) {
+  var state = Camps {}, tx = Tx.for_test(), seen = Map<PlayerId, Paper>()
+  var ids = List.filled_by(3, _ => state.connect(edit tx))
+  opening: List<(Guest, Visit)> = [(0, :sit(:drone)), (1, :sit(:overtone))]
+  for (who, visit) in opening + visits {
+    state.act_out(edit ids, who, visit, valley)
+    if state.camps.is_empty() { seen.clear() }
+
+    for id in ids {
+      for block in state.take_outbox(id).blocks {
+        :picture(sheet) = block else continue
+        if sheet.paper is :overlay {
+          seen.clear()
+        } else {
+          expect seen.get_or_insert(id, sheet.paper) == sheet.paper
+        }
+      }
+    }
+  }
 }
 
 test "however many moves one player tries, their partner is sent nothing" (

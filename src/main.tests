@@ -88,19 +88,25 @@ test "a shutdown doesn't wait for players, and tells them" with scenarios {
   })
 }
 
+// What the two players type, in each breath of a valley's old song.
+fn old_song_lines(number: valleys.Number) -> List<(Text, Text)> {
+  var lines = List<(Text, Text)>()
+  for verse in valleys.numbered(number).old_song {
+    (drone, harmonic) = voice.ways_to_sing(verse.pitch)[0]
+    for stone in verse.stones.chars {
+      lines.push((if stone == '-' { "rest" } else { "{drone.name} {stone}" }, "{harmonic.number}"))
+    }
+  }
+
+  lines
+}
+
 test "two players can bring every animal home, in every valley" with scenarios {
   with_server(() => {
     _ = meet("")
     var last = ""
     for number in 1..=valleys.count {
-      for verse in valleys.numbered(number).old_song {
-        (drone, harmonic) = voice.ways_to_sing(verse.pitch)[0]
-        for stone in verse.stones.chars {
-          last =
-            both(if stone == '-' { "rest" } else { "{drone.name} {stone}" }, "{harmonic.number}").0
-        }
-      }
-
+      for (below, above) in old_song_lines(number) { last = both(below, above).0 }
       expect last.contains("Every one is home")
       last = both("next", "next").1
     }
@@ -115,6 +121,58 @@ test "either friend can ask to begin in a deeper valley" with scenarios {
     (first, second) = each(("4", ""), ("", "4"), ("4", "2"))
     _ = send("ann", "drone birch {first}\n")
     expect send("bo", "overtone birch {second}\n").contains("valley 4 of 6")
+  })
+}
+
+// The characters inside the frames of the drawings that a player was sent.
+fn drawn_in(text: Str) -> Set<u8> {
+  rows = text.lines().filter(line => line.contains("|"))
+  expect not rows.is_empty()
+  Set.of(rows.flat_map(row => copy row.cut('|').1?.cut('|').0.bytes else []))
+}
+
+fn expect_own_drawings(for_drone: Str, for_overtone: Str) {
+  expect Set.of(" .#~*O[]()H1234".bytes).has_all(drawn_in(for_drone))
+  expect drawn_in(for_drone).has('[') and not for_drone.contains(" Hz: ")
+  expect Set.of(" .EGYCMFR".bytes).has_all(drawn_in(for_overtone))
+  expect for_overtone.contains("walks toward") and not for_overtone.lower_ascii().contains("crack")
+}
+
+test "each screen of each valley is the player's own, also on looking and on coming back"
+    with scenarios {
+  with_server(() => {
+    number = each(1..=valleys.count)
+    var shown = meet("birch {number}")
+    for (below, above) in old_song_lines(number) {
+      expect_own_drawings(shown.0, shown.1)
+      expect_own_drawings(send("ann", "look\n"), send("bo", "look\n"))
+
+      close("ann")
+      _ = receive("bo")
+      expect_own_drawings(send("ann", "drone birch\n"), receive("bo"))
+      for_bo = send("bo", "leave\novertone birch\n")
+      expect_own_drawings(receive("ann"), for_bo)
+
+      shown = both(below, above)
+      expect shown.0.cut_text("---").0 == shown.1.cut_text("---").0
+    }
+
+    expect shown.0 == shown.1 and shown.0.contains("Every one is home")
+  })
+}
+
+test "the drone is sent a crack a breath before the ice breaks, and can still save the yak"
+    with scenarios {
+  with_server(() => {
+    _ = meet("birch 2")
+    expect not drawn_in(both("low", "8").0).has('*')
+    (for_ann, for_bo) = both("low", "8")
+    expect drawn_in(for_ann).has('*') and for_ann.contains("THE ICE IS CRACKING")
+    expect_own_drawings(for_ann, for_bo)
+
+    (stone, is_lost) = each(("h", true), ("3", false))
+    after = both("low {stone}", "8").0
+    expect after.contains("The yak is gone.") == is_lost and drawn_in(after).has('O') == is_lost
   })
 }
 
