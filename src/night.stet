@@ -100,6 +100,9 @@ pub fn Night.breathe(edit self, call: Call) -> List<Answer> {
   claim every i in 0..@herd.size { is_fair((old @herd)[i], @herd[i], @land, call, old @echo) }
   claim every i in 0..@herd.size { is_in_reach((old @herd)[i], @herd[i], @land) }
   claim every i in 0..@herd.size { has_come((old @herd)[i], @herd[i], @land, call, old @echo) }
+  claim every i, stray in old @herd {
+    @herd[i] == (answer_of(stray, @land, call, old @echo)?.animal else stray)
+  }
 
   // The cliffs return just this breath, mirrored, and only in the valleys that have an echo.
   claim (@echo is not none) == (@has_echo and call.sound is not :silence)
@@ -116,6 +119,9 @@ pub fn Night.breathe(edit self, call: Call) -> List<Answer> {
     invariant every k in 0..i { is_fair((old @herd)[k], @herd[k], @land, call, @echo) }
     invariant every k in 0..i { is_in_reach((old @herd)[k], @herd[k], @land) }
     invariant every k in 0..i { has_come((old @herd)[k], @herd[k], @land, call, @echo) }
+    invariant every k in 0..i {
+      @herd[k] == (answer_of((old @herd)[k], @land, call, @echo)?.animal else (old @herd)[k])
+    }
 
     answer = answer_of(@herd[i], @land, call, @echo) else continue
     @herd[i] = answer.animal
@@ -134,4 +140,36 @@ pub fn Night.after(self, call: Call) -> Night {
   var next = copy self
   _ = next.breathe(call)
   next
+}
+
+// Where a pitch is sung from, if it's sung at all.
+spec fn source_of(pitch: Int, call: Call?) -> Spot? {
+  if sings(call, pitch) { call?.from } else { none }
+}
+
+// Whether an animal stands alike in two nights, whatever the rest of each herd is doing.
+spec fn is_alike(a: Night, in_a: Int, b: Night, in_b: Int) -> Bool {
+  a.land == b.land
+    and a.has_echo == b.has_echo
+    and a.herd.get(in_a) is some(stray)
+    and b.herd.get(in_b) == stray
+    and source_of(stray.pitch, a.echo) == source_of(stray.pitch, b.echo)
+}
+
+// To an animal, the others might as well not be there, and any other pitch, sung or echoed, is
+// silence. The searches for dead ends rest on this.
+pub proof fn hears_only_its_pitch(
+  a: Night,
+  in_a: Int,
+  call: Call,
+  b: Night,
+  in_b: Int,
+  other: Call,
+) {
+  require is_alike(a, in_a, b, in_b)
+  require source_of(a.herd[in_a].pitch, call) == source_of(a.herd[in_a].pitch, other)
+
+  claim if a.after(call) returns first {
+    if b.after(other) returns second { is_alike(first, in_a, second, in_b) }
+  }
 }

@@ -66,7 +66,8 @@ fn dead_ends(start: Night, pitch: Int) -> List<Position> {
   reached_from.keys()
 }
 
-// Only one pitch is echoed at a time, so a pair can see to that one first, and then to each other.
+// This is the quick search, which `night.hears_only_its_pitch` lets take one pitch at a time.
+// test/herd_search.stet takes the whole herd.
 test "until an animal is lost, no mistake stops a valley from being cleared" {
   start = any_valley().nightfall()
   for stray in start.herd { expect dead_ends(start, stray.pitch) == [] }
