@@ -7,6 +7,7 @@ import net
 import tasks
 import server/listener
 import ./camps { Shared }
+import ./clearing
 import ./drawing
 import ./secrecy
 import ./talk

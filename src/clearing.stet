@@ -1,0 +1,25 @@
+// Proves that every valley can be cleared, by having the build play its old song as two players
+// would. Nothing calls this code.
+import ./duet { Duet, Move }
+import ./valleys
+import ./voice
+
+claim every number: valleys.Number { cleared_valleys.has(number) }
+
+const cleared_valleys: List<Int> = List.filled_by(valleys.count, i => i + 1).filter(is_cleared)
+
+fn is_cleared(number: valleys.Number) -> Bool {
+  valley = valleys.numbered(number)
+  var pair = Duet(number)
+  for verse in valley.old_song {
+    (drone, harmonic) = voice.ways_to_sing(verse.pitch).first() else return false
+    for stone in verse.stones.bytes {
+      below: Move = if stone == '-' { :rest(none) } else { :hum(drone, stone) }
+      _ = pair.play(:drone, below)
+      if pair.play(:overtone, :shape(harmonic)) is not :breathed(_) { return false }
+    }
+  }
+
+  herd = pair.tonight.herd
+  herd.size == valley.strays.size and herd.all(stray => stray.fate is :safe)
+}
