@@ -1,3 +1,4 @@
+import ./command
 import ./duet { Duet, Move }
 
 fn hear(edit pair: Duet, below: Move, above: Move) -> Text {
@@ -12,6 +13,21 @@ test "a sound is placed only roughly" {
   expect whereabouts(Spot { x: 7, y: 1 }, herder) == "just to the north"
   expect whereabouts(Spot { x: 4, y: 6 }, herder) == "some way to the south-west"
   expect whereabouts(Spot { x: each(13, 14), y: each(1..=5) }, herder) == "far to the east"
+}
+
+test "every note that's typed is heard as that true harmonic, and so is its echo" {
+  (name, hertz) = each(("low", 120), ("mid", 150), ("high", 180))
+  number = each(6, 8, 9, 10, 12)
+  some(:play(below)) = command.parse(name) else panic("no drone")
+  some(:play(above)) = command.parse("{number}") else panic("no harmonic")
+
+  var pair = Duet(4)
+  expect hear(edit pair, below, above).starts_with(
+    "A {name} drone, {hertz} Hz. Its {number}th harmonic rises clear: {hertz * number} Hz."
+  )
+  expect hear(edit pair, below, :rest(none))
+    .contains(": {number} over {name}, {hertz * number} Hz.")
+  expect hear(edit pair, below, above).contains("your last breath: a bare {name} drone.")
 }
 
 test "the ice is silent until it breaks" {
