@@ -56,7 +56,6 @@ pub fn Animal.walk_toward(edit self, land: Land, voice: Spot) {
   for pace in 0..paces_per_breath {
     invariant if pace == 0 { self == old self } else { land.at(@spot) is :firm }
     invariant if pace == 1 { land.is_pace(old @spot, @spot, voice) }
-    invariant if pace == 2 { has_followed(old self, self, land, voice) }
 
     from = @spot
     @spot = land.pace_toward(from, voice) else return

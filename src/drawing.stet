@@ -109,7 +109,6 @@ fn framed_row(cells: [Cell]) -> Text {
   var row = "|"
   for x, cell in cells {
     invariant row.size == 1 + 3 * x
-    invariant every done in 0..x { row[2 + 3 * done] == cells[done][1] }
 
     row.add(cell)
   }

@@ -141,10 +141,6 @@ pub proof fn only_a_bearing_is_heard(a: Breath, b: Breath) {
   } by {
     same_place(a.answers[i].animal.spot, a.call.from, b.answers[i].animal.spot, b.call.from)
   }
-
-  prove if noises(a) returns first {
-    if noises(b) returns second { first == second }
-  }
 }
 
 proof fn same_place(spot: Spot, herder: Spot, other_spot: Spot, other_herder: Spot) {

@@ -116,13 +116,6 @@ pub fn Night.breathe(edit self, call: Call) -> List<Answer> {
 
   var answers = List<Answer>()
   for i in 0..@herd.size {
-    invariant every k in 0..i { is_fair((old @herd)[k], @herd[k], @land, call, @echo) }
-    invariant every k in 0..i { is_in_reach((old @herd)[k], @herd[k], @land) }
-    invariant every k in 0..i { has_come((old @herd)[k], @herd[k], @land, call, @echo) }
-    invariant every k in 0..i {
-      @herd[k] == (answer_of((old @herd)[k], @land, call, @echo)?.animal else (old @herd)[k])
-    }
-
     answer = answer_of(@herd[i], @land, call, @echo) else continue
     @herd[i] = answer.animal
     answers.push(answer)

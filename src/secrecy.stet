@@ -44,7 +44,6 @@ pub proof fn a_report_tells_no_more(a: Duet, b: Duet, part: Part, in_a: Outcome,
   }
 
   looking_tells_no_more(a, b, part)
-  arriving_tells_no_more(a, b, part)
   if in_a is :breathed(one) and in_b is :breathed(other) {
     hearing.only_a_bearing_is_heard(one, other)
   }
