@@ -19,6 +19,11 @@ pub fn compose(pair: Duet, part: Part, occasion: Occasion) -> List<Block> {
     if block is :picture(sheet) { sheet == drawing.drawing_for(pair.tonight, part) }
   }
 
+  // What's heard of a breath is the same for either part.
+  claim if occasion is :move(:breathed(breath)) {
+    result.first() is some(:words(text)) and text == hearing.heard(breath)
+  }
+
   match occasion {
     :arrival => arrive(pair, part)
     :look => look(pair, part)
