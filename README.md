@@ -25,23 +25,55 @@ The singing is modeled on the *sygyt* style of *khöömei*, in which melodies ke
 9th, 10th and 12th harmonics. The valleys, and animals that each have a pitch, are invented.
 
 ## What's proved
-- An overtone's pitch is a whole multiple of its drone's, and there's none unless both a drone and a
-  harmonic were chosen.
-- A breath changes an animal only if that breath, or the echo, has its pitch. The echo is the last
-  breath's sound, and only in valleys that have one.
-- An animal is lost only if it was already on the ice when the breath began, and every animal on the
-  ice has a crack among the blueprint's marks. Drawing those marks is only tested.
-- No animal walks into a cliff.
-- Until a night ends, the overtone's drawing depends on the herd alone. The drone's depends only on
-  the land, the marks on its ice, and where the two singers stand. Sending each drawing to the right
-  player is only tested.
-- One player's choice changes nothing in the valley until the other has chosen too.
+The numbers are those of the rules in NOTES.md. The proofs cover calls that return, so they don't
+rule out a panic, which would end one connection and undo its change.
+
+1. **True harmonics.** An overtone's pitch is a whole multiple of its drone's, and there's none
+   unless both a drone and a harmonic were chosen. Reading the typed note, and putting it into
+   words, are only tested.
+2. **It takes both players.**
+   - One player's choice changes nothing in the valley until the other has chosen too.
+   - A breath is exactly the two latest choices: the drone's note, from the drone's stone, under the
+     overtone's harmonic. A move is refused just when the rules don't allow it, and changes nothing.
+   - A breath changes an animal only if that breath, or the echo, has its pitch. The echo is the last
+     breath's sound, mirrored east for west, and only in valleys that have one.
+   - A called animal follows the nearer singer, or the herder in a tie. It takes two paces, each
+     toward that singer and none into a cliff, and stops sooner only on ice, at home, or when no
+     pace is left. Which way it goes around a cliff that bars a diagonal is only tested.
+3. **Neither sees the other's drawing.**
+   - Until a night ends, the overtone's drawing depends on the herd alone. The drone's depends only
+     on the land, the marks on its ice, and the two singers. Each mark has an animal under it.
+   - The rest of a screen, and whether a move is refused, depend besides only on the player's own
+     move and on what both may know: the valley, the counts of breaths and animals, the sounds,
+     whether the herder walked, and whether dawn was wanted. Of an animal that answers, that's its
+     kind, its fate, whom it followed, whether it moved, and one of eight directions and three
+     distances. That these words are true of the night is only tested.
+   - Each screen is put in the outbox of the player who has its part, and no other, also on `look`
+     and on coming back. No other code can make a drawing, and a connection takes only its own
+     outbox. Writing that to the socket is only tested, as are the notices about joining and leaving.
+   - Until a night ends, a camp won't give one part to a connection that it remembers in the other.
+     That it remembers everyone who's still connected is only tested. Someone who connects again
+     counts as a new player.
+4. **Choices are secret.** Until a night ends, no screen or refusal depends on a waiting choice.
+   Announcing a held or refused move changes no other player's outbox. A breath goes to both, in the
+   same words, unless one is being cut off for not reading. Nothing is proved about timing.
+5. **Every valley can be cleared** without a loss: the build plays a known song as two players'
+   moves.
+6. **The ice warns.** An animal is lost only if it was already on the ice when the breath began. Each
+   blueprint has a `*` on the spot of every animal on the ice, and the warning in its legend, even
+   where there's a hole or a singer too. The drone's screen has that blueprint after every breath
+   that doesn't end the night.
 
 ## What's only tested
-- Every valley can be cleared without a loss: a known song for each is played through the server.
-  A search of every position that each pitch's animals can reach also finds no dead end, so a valley
-  can still be cleared until an animal is actually lost.
+- No mistake short of a loss stops a valley from being cleared. A script visits every position of
+  the whole herd and the echo, in the first five valleys. The sixth has 5 million, so the gate
+  searches it one pitch at a time, and slow/dead_ends.stet searches all of it. It's proved that an
+  animal ignores the other animals and pitches, which both searches rely on.
 - No valley can be cleared on one drone, or on one harmonic.
-- A called animal does come, and follows the nearer singer.
-- A player is sent nothing when their partner chooses or types words, and both hear the same result.
+- What each connection is really sent, in every breath of each valley's song, with a `look` and a
+  return at each. Nothing that a player types reaches their partner as words.
 - Pairing, leaving and coming back, also by players who act at once, and 100 pairs on real sockets.
+  Generated players who trade seats are never sent both drawings of a night before its ending.
+
+## What's checked as it runs
+- A screen is shown only to a seat that's filled, and no player is given both seats of a camp.
