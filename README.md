@@ -49,7 +49,7 @@ rule out a panic, which would end one connection and undo its change.
      kind, its fate, whom it followed, whether it moved, and one of eight directions and three
      distances. That these words are true of the night is only tested.
    - Each screen is put in the outbox of the player who has its part, and no other, also on `look`
-     and on coming back. No other code can make a drawing, and a connection takes only its own
+     and on coming back. No other code asks for a drawing, and a connection takes only its own
      outbox. Writing that to the socket is only tested, as are the notices about joining and leaving.
    - Until a night ends, a camp won't give one part to a connection that it remembers in the other.
      That it remembers everyone who's still connected is only tested. Someone who connects again

@@ -3,7 +3,7 @@
 import ./drawing
 import ./duet { Duet, Move, Outcome }
 import ./hearing
-import ./screen
+import ./screen { Occasion }
 import ./voice { Part }
 
 // Before an ending, this is all that a player may know: their own drawing, and what both are told.
@@ -47,6 +47,23 @@ pub proof fn a_report_tells_no_more(a: Duet, b: Duet, part: Part, in_a: Outcome,
   if in_a is :breathed(one) and in_b is :breathed(other) {
     hearing.only_a_bearing_is_heard(one, other)
   }
+}
+
+// `compose` makes every screen that's sent, so this is the rule, and the three above lead up to it.
+pub proof fn no_screen_tells_more(a: Duet, b: Duet, part: Part, in_a: Occasion, in_b: Occasion) {
+  require seem_alike(a, b, part)
+  require in_a == in_b
+    or (in_a is :move(:breathed(one))
+      and in_b is :move(:breathed(other))
+      and hearing.sound_alike(one, other))
+
+  claim if screen.compose(a, part, in_a) returns first {
+    if screen.compose(b, part, in_b) returns second { first == second }
+  }
+
+  looking_tells_no_more(a, b, part)
+  arriving_tells_no_more(a, b, part)
+  if in_a is :move(one) and in_b is :move(other) { a_report_tells_no_more(a, b, part, one, other) }
 }
 
 // A refusal costs no breath, so it mustn't let a player ask about the valley, or their partner.
