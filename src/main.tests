@@ -191,6 +191,17 @@ test "a friend who loses their connection comes back to the same night" with sce
   })
 }
 
+test "a partner who keeps leaving and coming back can't get a player disconnected" with scenarios {
+  with_server(() => {
+    _ = meet("birch")
+    _ = send("bo", "leave\novertone birch\n".repeat(200))
+    expect not receive("ann").contains("too far behind")
+
+    _ = send("bo", "overtone birch\n")
+    expect both("mid", "8").0.contains("Breath 2")
+  })
+}
+
 // Leaves cy alone in the camp, as `part`, which bo had when the night began.
 fn hand_camp_to_cy(part: voice.Part) {
   _ = send("ann", "{part.other().name} birch\n")
