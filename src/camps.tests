@@ -4,6 +4,19 @@ type Action = join(Part, by_word: Bool) | play(Move) | leave | reconnect
 
 type Who = Int where 0 <= it < 5
 
+fn Camps.act(edit self, edit id: PlayerId, action: Action) {
+  var tx = Tx.for_test()
+  match action {
+    :join(part, by_word) => @join(edit tx, id, part, if by_word { "birch" } else { none }, 1)
+    :play(move) => @play(edit tx, id, move)
+    :leave => @leave(edit tx, id)
+    :reconnect => {
+      @disconnect(edit tx, id)
+      id = @connect(edit tx)
+    }
+  }
+}
+
 // Each seat and its camp agree, no camp is empty, and no two strangers wait who could sing
 // together.
 fn Camps.expect_in_order(self) {
@@ -33,17 +46,7 @@ test "whatever players do, their seats stay in order, and nothing is left behind
   var state = Camps {}, tx = Tx.for_test(), ids = List<PlayerId>()
   for _ in 0..5 { ids.push(state.connect(edit tx)) }
   for (who, action) in actions {
-    match action {
-      :join(part, by_word) =>
-        state.join(edit tx, ids[who], part, if by_word { "birch" } else { none }, 1)
-      :play(move) => state.play(edit tx, ids[who], move)
-      :leave => state.leave(edit tx, ids[who])
-      :reconnect => {
-        state.disconnect(edit tx, ids[who])
-        ids[who] = state.connect(edit tx)
-      }
-    }
-
+    state.act(edit ids[who], action)
     state.expect_in_order()
   }
 
@@ -119,6 +122,27 @@ test "however many moves one player tries, their partner is sent nothing" (
 
   for move in moves { state.play(edit tx, player, move) }
   expect not state.has_output(partner)
+}
+
+// A connection takes its outbox before it reads each line, but may be slow to come back for more.
+test "whatever the others do, and however often, they can't fill a player's outbox" (
+  part: Part,
+  by_word: Bool,
+  own_move: Move,
+  actions: [(Guest, Action)],
+) {
+  var state = Camps {}, tx = Tx.for_test(), player = state.connect(edit tx)
+  var others = List.filled_by(3, _ => state.connect(edit tx))
+  state.act(edit player, :join(part, by_word))
+  state.act(edit others[0], :join(part.other(), by_word))
+  _ = state.take_outbox(player)
+  state.act(edit player, :play(own_move))
+
+  for _ in 0..max_outbox_size {
+    for (who, action) in actions { state.act(edit others[who], action) }
+  }
+
+  expect not state.take_outbox(player).is_last
 }
 
 test "a player who never reads is cut off, and their outbox stops growing" {
