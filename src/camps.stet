@@ -128,6 +128,10 @@ pub fn Camps.join(
     return @tell(edit tx, id, "You have a part already. Type `leave` first.")
   }
 
+  if word is some(agreed) and @is_catching_up(:friends(agreed), part.other()) {
+    return @tell(edit tx, id, "Your friend's connection is catching up. Try again in a moment.")
+  }
+
   camp_id: CampId = if word is some(agreed) { :friends(agreed) } else { @stranger_camp(id, part) }
   if not @camps.has(camp_id) { @camps.put(camp_id, Camp(valley)) }
   edit camp = @camps.at_to_edit(camp_id)
@@ -147,6 +151,13 @@ pub fn Camps.join(
     @tell(edit tx, singer, guide.introduction(their_part))
     @show_screen(edit tx, camp_id, their_part, :arrival)
   }
+}
+
+// Only friends who come and go can keep adding to another player's outbox, so they have to stop
+// well before it's full.
+fn Camps.is_catching_up(self, camp_id: CampId, part: Part) -> Bool {
+  @camps.get(camp_id)?.singers.get(part) is some(singer)
+    and @players.at(singer).outbox.blocks.size > max_outbox_size / 2
 }
 
 // Returns the camp that has waited longest for this part, or else a new one that will wait.

@@ -4,8 +4,10 @@ type Action = join(Part, by_word: Bool) | play(Move) | leave | reconnect
 
 type Who = Int where 0 <= it < 5
 
+// A connection takes its outbox before it reads each line.
 fn Camps.act(edit self, edit id: PlayerId, action: Action) {
   var tx = Tx.for_test()
+  _ = @take_outbox(id)
   match action {
     :join(part, by_word) => @join(edit tx, id, part, if by_word { "birch" } else { none }, 1)
     :play(move) => @play(edit tx, id, move)
@@ -124,7 +126,6 @@ test "however many moves one player tries, their partner is sent nothing" (
   expect not state.has_output(partner)
 }
 
-// A connection takes its outbox before it reads each line, but may be slow to come back for more.
 test "whatever the others do, and however often, they can't fill a player's outbox" (
   part: Part,
   by_word: Bool,
@@ -135,7 +136,6 @@ test "whatever the others do, and however often, they can't fill a player's outb
   var others = List.filled_by(3, _ => state.connect(edit tx))
   state.act(edit player, :join(part, by_word))
   state.act(edit others[0], :join(part.other(), by_word))
-  _ = state.take_outbox(player)
   state.act(edit player, :play(own_move))
 
   for _ in 0..max_outbox_size {
