@@ -257,6 +257,17 @@ test "only a visitor with no part is timed out" with scenarios {
   })
 }
 
+test "a player who waited a long time for a stranger who left can find another" with scenarios {
+  with_server(() => {
+    _ = meet("")
+    _ = send("ann", "mid\n")
+    wait(20m)
+    close("bo")
+    expect not receive("ann").contains("quiet a long while")
+    expect meet("").0.contains("Breath 1")
+  })
+}
+
 // `simulate` runs these many times, with the server's tasks in different orders.
 test "players who arrive at once are paired, and no seat is given twice" with scenarios {
   with_server(() => {
