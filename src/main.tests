@@ -268,6 +268,38 @@ test "a player who waited a long time for a stranger who left can find another" 
   })
 }
 
+type Parting = leaves | quits | drops | finishes
+
+test "however a player's part ends, they then have 15 silent minutes, and no more" with scenarios {
+  with_server(() => {
+    parting = each(Parting.all)
+    _ = meet("")
+    if parting is :finishes {
+      for number in 1..=valleys.count {
+        _ = both("dawn", "dawn")
+        if number < valleys.count { _ = both("next", "next") }
+      }
+    }
+
+    // Ann has chosen, and may have begun another line.
+    _ = send("ann", if parting is :finishes { "next\n" } else { "mid\n" })
+    _ = send("ann", each("", "lo"))
+    wait(each(0s, 10m, 3h))
+    match parting {
+      :leaves => _ = send("bo", "leave\n")
+      :quits => _ = send("bo", "quit\n")
+      :drops => close("bo")
+      :finishes => _ = send("bo", "next\n")
+    }
+
+    expect receive("ann").ends_with("`help` has more.\r\n\r\n")
+    wait(14m + 50s)
+    expect receive("ann") == ""
+    wait(20s)
+    expect receive("ann").contains("quiet a long while")
+  })
+}
+
 // `simulate` runs these many times, with the server's tasks in different orders.
 test "players who arrive at once are paired, and no seat is given twice" with scenarios {
   with_server(() => {
