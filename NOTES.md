@@ -36,6 +36,6 @@
   has the word can take the empty part. A choice that was waiting is forgotten.
 - Until a night ends, a connection that has had one part in it is refused the other.
 - While a player is far behind in reading, a friend who would join them is told to try again.
-- A visitor with no part is disconnected after 15 silent minutes. Anyone is, if they stop reading
+- A visitor is disconnected after 15 minutes with no part and no line. Anyone is, if they stop reading
   what they're sent. A line of over 256 bytes is ignored.
 - Drawings have ANSI colors until a player types `plain`.

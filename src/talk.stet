@@ -13,6 +13,7 @@ const max_line_size = 256
 const lobby_timeout = 15m
 
 pub const options: listener.Options = listener.Options {
+  idle_timeout: forever,  // It would count a wait for a partner, so each read has its own limit.
   shutdown_timeout: 4s,
   limits: tasks.Limits { cpu: :per_slice(10s), memory: 2 << 20 },
   memory_per_connection: 128 << 10,  // with a full outbox
@@ -67,18 +68,19 @@ fn tell(id: PlayerId, text: Str) {
 fn read_line_or_output(edit connection: listener.Connection, id: PlayerId) -> List<u8>? {
   // A seated player may be waiting for their partner. TCP keepalive drops a dead one.
   is_seated = shared_state.read(Shared, state => state.is_seated(id))
-  connection.idle_timeout = if is_seated { forever } else { lobby_timeout }
   connection.mark_idle()
 
-  connection.read_line_or(
-    max_line_size,
-    camps.output_for(id),
-    () => shared_state.read(Shared, state => state.has_output(id)),
-  ) catch :too_long {
-    connection.skip_line()
-    tell(id, "That line is too long for one breath.")
-    none
-  }
+  tasks.limit_waits(if is_seated { forever } else { lobby_timeout }, () => {
+    connection.read_line_or(
+      max_line_size,
+      camps.output_for(id),
+      () => shared_state.read(Shared, state => state.has_output(id)),
+    ) catch :too_long {
+      connection.skip_line()
+      tell(id, "That line is too long for one breath.")
+      none
+    }
+  })
 }
 
 // The listener calls this whenever a connection ends, unless handle_connection returned normally.
