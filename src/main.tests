@@ -78,6 +78,15 @@ test "a bad line costs a player nothing" with scenarios {
   })
 }
 
+test "a breath is heard while a line that's too long is still unfinished" with scenarios {
+  with_server(() => {
+    _ = meet("")
+    _ = send("ann", "mid\n{"o".repeat(300)}")
+    _ = send("bo", "8\n")
+    expect receive("ann").contains("The ewe bleats")
+  })
+}
+
 test "a shutdown doesn't wait for players, and tells them" with scenarios {
   with_server(() => {
     _ = meet("")
