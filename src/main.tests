@@ -87,6 +87,27 @@ test "a breath is heard while a line that's too long is still unfinished" with s
   })
 }
 
+test "wherever a line pauses, its player still hears, and it's then taken as one line"
+    with scenarios {
+  with_server(() => {
+    size = each(255, 256, 257, 258, 600, 70_000)
+    line = "look".pad_start(size) + each("\n", "\r\n")
+    pause = each(1, size / 2, size - 4, size, line.size - 1)
+    _ = meet("")
+    _ = send("ann", "mid\n{line[..pause]}")
+    _ = send("bo", "8\n")
+    expect receive("ann").contains("The ewe bleats")
+
+    (reply, next_reply) = send("ann", "{line[pause..]}low\n").cut_text("Chosen.")
+    expect next_reply is not none
+    if size > 256 {
+      expect reply == "That line is too long for one breath.\r\n\r\n"
+    } else {
+      expect reply.starts_with("--- Breath 2")
+    }
+  })
+}
+
 test "a shutdown doesn't wait for players, and tells them" with scenarios {
   with_server(() => {
     _ = meet("")
