@@ -32,16 +32,27 @@ pub fn handle_connection(edit connection: listener.Connection) {
   claim before camps.Camps.play(_, _, player, _) { last camps.Camps.connect returned player }
 
   visitor = Visitor { id: shared_state.change(Shared, (state, tx) => state.connect(edit tx)) }
-  var has_color = true
+  var has_color = true, is_line_too_long = false
   loop {
     outbox = shared_state.change(Shared, (state, _) => state.take_outbox(visitor.id))
     connection.send(page.render(outbox.blocks, has_color))
     if outbox.is_last { return }
 
-    line = read_line_or_output(edit connection, visitor.id) else continue
-    if line.trim().is_empty() { continue }
-
     id = visitor.id
+    input = read_line_or_output(edit connection, id) catch :too_long {
+      // Drop only what has arrived, since waiting here for the rest would hold back the outbox.
+      connection.skip(connection.buffered().find_or_end('\n'))
+      is_line_too_long = true
+      continue
+    }
+
+    line = input else continue
+    if replace(edit is_line_too_long, false) {
+      tell(id, "That line is too long for one breath.")
+      continue
+    }
+
+    if line.trim().is_empty() { continue }
     match command.parse(line) {
       some(:join(part, word, valley)) =>
         shared_state.change(Shared, (state, tx) => state.join(edit tx, id, part, word, valley))
@@ -75,11 +86,7 @@ fn read_line_or_output(edit connection: listener.Connection, id: PlayerId) -> Li
       max_line_size,
       camps.output_for(id),
       () => shared_state.read(Shared, state => state.has_output(id)),
-    ) catch :too_long {
-      connection.skip_line()
-      tell(id, "That line is too long for one breath.")
-      none
-    }
+    )
   })
 }
 
