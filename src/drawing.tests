@@ -69,6 +69,14 @@ test "the blueprint shows where the echo will sing from" {
   expect rows[7] == "|######### . [H] . ### .  .  . (.) . #########|"
 }
 
+test "the blueprint shows the echo when it will sing from the herder's own stone" {
+  start = valleys.numbered(5).nightfall()
+  from = start.land.stone('2') else panic("no stone")
+  drawing = drawing_for(start.after(Call { sound: :bare(:low), from }), :drone)
+  expect drawing.rows[4] == "| .  . ~~~~~~~~~~~~~~~[2) . ~~~~~~~~~~~~ .  . |"
+  expect drawing.legend.last() == "[ ) you, and where the other singer will be, this breath"
+}
+
 // A lake with a hole in it, where the goat and the yak both stepped.
 fn holed_lake(yak: animal.Fate) -> Night {
   spot = Spot { x: 10, y: 3 }
