@@ -107,3 +107,38 @@ test "a hole alone is no warning, and the blue says who is gone" {
 test "a spot is three characters wide, however many animals share it" {
   expect cell_of("RYMF"[..each(0..=4)], "~").size == 3
 }
+
+// A valley's night, with its animals put on these spots. Any others stay where they began.
+fn scattered(number: valleys.Number, places: [(Spot, animal.Fate)]) -> Night {
+  start = valleys.numbered(number).nightfall()
+  var herd = copy start.herd
+  for i, (spot, fate) in places.first_items(herd.size) {
+    herd[i] = Animal { ..herd[i], spot, fate }
+  }
+
+  Night(start.land, herd, start.has_echo)
+}
+
+fn Drawing.cell(self, spot: Spot) -> Str { @rows[1 + spot.y][1 + 3 * spot.x..4 + 3 * spot.x] }
+
+test "the blueprint marks each singer and each crack where it is, and nowhere else" (
+  number: valleys.Number,
+  places: [(Spot, animal.Fate)],
+  from: Spot,
+) {
+  tonight = scattered(number, places).after(Call { sound: :bare(:low), from })
+  if tonight.is_over() { return }
+
+  drawing = drawing_for(tonight, :drone)
+  for y in 0..land.height {
+    for x in 0..land.width {
+      spot = Spot { x, y }
+      cell = drawing.cell(spot)
+      expect cell.has('[') == (spot == from)
+      expect cell.has(')') == (spot == tonight.echo?.from)
+
+      has_stray = tonight.herd.any(stray => stray.fate is :astray and stray.spot == spot)
+      expect cell.has('*') == (has_stray and tonight.land.at(spot) is :ice)
+    }
+  }
+}
