@@ -24,7 +24,7 @@
   `again`, they sing the same valley. The final count uses each valley's last night.
 - Only the blueprint shows cracking ice. It marks the spot for as long as an animal stands there,
   and that and the hole that a lost one leaves are all that it shows of the herd. A crack is
-  drawn over a hole, and the herder's brackets over the echo's.
+  drawn over a hole. Where the herder and the echo share a spot, it has a bracket of each: `[2)`.
 - The blue shows the animals and their tracks, but not the herder or home.
 - The herder can reach any stone within a breath. Animals don't block each other.
 - The echo sings from the herder's last place, mirrored east for west. An animal that hears its

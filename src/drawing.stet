@@ -173,7 +173,7 @@ fn blueprint_cell(ground: Land, marks: IceMarks, stance: Spot, echo: Spot?, spot
   }
 
   if spot == stance {
-    "[{middle}]"
+    if spot == echo { "[{middle})" } else { "[{middle}]" }
   } else if spot == echo {
     "({middle})"
   } else {
@@ -188,7 +188,9 @@ fn blueprint(ground: Land, marks: IceMarks, stance: Spot, echo: Spot?) -> Drawin
 
   rows = framed(spot => blueprint_cell(ground, marks, stance, echo, spot))
   var legend: List<Text> = ["[ ] you   H home   1 a stone   ### cliff   ~~~ thin ice"]
-  if echo is not none {
+  if echo == stance {
+    legend.push("[ ) you, and where the other singer will be, this breath")
+  } else if echo is not none {
     legend.push("( ) where the other singer will be, this breath")
   }
 
