@@ -108,6 +108,30 @@ test "a spot is three characters wide, however many animals share it" {
   expect cell_of("RYMF"[..each(0..=4)], "~").size == 3
 }
 
+const crowding_song: List<(Int, u8)> = [
+  (1800, '3'),
+  (1800, '1'),
+  (1800, '3'),
+  (1200, 'H'),
+  (720, '4'),
+  (1440, '2'),
+  (1200, '3'),
+  (1440, '4'),
+  (1200, '3'),
+  (1440, '3'),
+]
+
+test "the blue shows all four animals when they've been called to one spot" {
+  var tonight = valleys.numbered(6).nightfall()
+  for (pitch, label) in crowding_song {
+    (drone, harmonic) = voice.ways_to_sing(pitch)[0]
+    from = tonight.land.stone(label) else panic("no stone")
+    _ = tonight.breathe(Call { sound: :full(drone, harmonic), from })
+  }
+
+  expect shown(tonight, :overtone).contains("RY+ is RYMF, all on one spot")
+}
+
 // A valley's night, with its animals put on these spots. Any others stay where they began.
 fn scattered(number: valleys.Number, places: [(Spot, animal.Fate)]) -> Night {
   start = valleys.numbered(number).nightfall()
