@@ -166,3 +166,27 @@ test "the blueprint marks each singer and each crack where it is, and nowhere el
     }
   }
 }
+
+// The marks that a reader finds on a spot, with the legend's help.
+fn Drawing.marks_on(self, spot: Spot) -> Text {
+  cell = @cell(spot)
+  explained = @legend.filter_map(line => line.strip_prefix("{cell} is "))
+  explained.first()?.cut(',').0 else cell
+}
+
+test "however the herd crowds together, each animal can be found on the blue and at the ending" (
+  crowd: Spot,
+  others: [(Spot, animal.Fate)],
+) {
+  first: List<(Spot, animal.Fate)> = [(crowd, each(:astray, :lost))]
+  places = first + List.filled(each(0..=3), (crowd, animal.Fate.astray)) + others
+  var tonight = scattered(each(1..=valleys.count), places)
+  if each(false, true) { tonight.wait_for_dawn() }
+
+  drawing = drawing_for(tonight, :overtone)
+  for stray in tonight.herd {
+    marks = drawing.marks_on(stray.spot)
+    expect marks.has(stray.kind.letter) == (stray.fate is :astray)
+    if stray.fate is :lost and tonight.is_over() { expect marks.has('O') }
+  }
+}
