@@ -26,6 +26,7 @@
   and that and the hole that a lost one leaves are all that it shows of the herd. A crack is
   drawn over a hole. Where the herder and the echo share a spot, it has a bracket of each: `[2)`.
 - The blue shows the animals and their tracks, but not the herder or home.
+- A spot with more than three marks shows two and a `+`, and the legend lists them all.
 - The herder can reach any stone within a breath. Animals don't block each other.
 - The echo sings from the herder's last place, mirrored east for west. An animal that hears its
   pitch from both singers follows the nearer, and the herder in a tie.

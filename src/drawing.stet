@@ -159,6 +159,18 @@ fn cell_of(marks: Str, side: Str) -> Cell {
   }
 }
 
+// Spells out, for a legend, the marks that `cell_of` has no room for.
+fn crowds(marks_by_spot: [Text]) -> List<Text> {
+  var lines = List<Text>()
+  for marks in marks_by_spot {
+    if marks.size > 3 {
+      lines.push_unique("{cell_of(marks, " ")} is {marks}, all on one spot")
+    }
+  }
+
+  lines
+}
+
 // A crack is drawn over a hole, and between either singer's brackets.
 fn blueprint_cell(ground: Land, marks: IceMarks, stance: Spot, echo: Spot?, spot: Spot) -> Cell {
   claim if marks.cracks.has(spot) { result[1] == '*' }
@@ -225,7 +237,8 @@ fn blue(herd: [Animal]) -> Drawing {
     }
   )
 
-  Drawing { paper: :blue, rows, legend }
+  crowded = crowds(herd.map(stray => astray_at(herd, stray.spot)))
+  Drawing { paper: :blue, rows, legend: legend + crowded }
 }
 
 fn recipe(pitch: Int) -> Text {
@@ -233,17 +246,19 @@ fn recipe(pitch: Int) -> Text {
   ways.map(((drone, harmonic)) => "{harmonic.number} over {drone.name}").join(", or ")
 }
 
-fn overlay(ground: Land, herd: [Animal]) -> Drawing {
-  rows = framed(spot => {
-    var marks = astray_at(herd, spot)
-    if herd.any(stray => stray.fate is :lost and stray.spot == spot) { marks.add("O") }
-    marks.add(stone_label(ground, spot) else "")
-    if marks.is_empty() {
-      marks = letters(herd, stray => stray.tracks.has(spot)).lower_ascii()
-    }
+fn overlay_marks(ground: Land, herd: [Animal], spot: Spot) -> Text {
+  var marks = astray_at(herd, spot)
+  if herd.any(stray => stray.fate is :lost and stray.spot == spot) { marks.add("O") }
+  marks.add(stone_label(ground, spot) else "")
+  if marks.is_empty() {
+    marks = letters(herd, stray => stray.tracks.has(spot)).lower_ascii()
+  }
 
-    cell_of(marks, shading(ground.at(spot)))
-  })
+  marks
+}
+
+fn overlay(ground: Land, herd: [Animal]) -> Drawing {
+  rows = framed(spot => cell_of(overlay_marks(ground, herd, spot), shading(ground.at(spot))))
 
   var legend: List<Text> = ["H home   ### cliff   ~~~ thin ice   small letters are tracks"]
   for stray in herd {
@@ -256,5 +271,7 @@ fn overlay(ground: Land, herd: [Animal]) -> Drawing {
     )
   }
 
+  trodden = herd.flat_map(stray => stray.tracks + [stray.spot])
+  legend.append(crowds(trodden.map(spot => overlay_marks(ground, herd, spot))))
   Drawing { paper: :overlay, rows, legend }
 }
