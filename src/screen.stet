@@ -19,6 +19,9 @@ pub fn compose(pair: Duet, part: Part, occasion: Occasion) -> List<Block> {
     if block is :picture(sheet) { sheet == drawing.drawing_for(pair.tonight, part) }
   }
 
+  // Both players know the valley's number, so no screen may look its map up by that.
+  claim never uses valleys.numbered
+
   // What's heard of a breath is the same for either part.
   claim if occasion is :move(:breathed(breath)) {
     result.first() is some(:words(text)) and text == hearing.heard(breath)
@@ -44,7 +47,7 @@ pub fn report(pair: Duet, part: Part, outcome: Outcome) -> List<Block> {
 }
 
 pub fn arrive(pair: Duet, part: Part) -> List<Block> {
-  valley = valleys.numbered(pair.valley)
+  valley = valleys.lore_of(pair.valley)
   var text = "=== {valley.name}, valley {pair.valley} of {valleys.count} ===\n{valley.arrival}"
   if valley.has_echo { text.add("\n\n{echo_warning}") }
   [Block.words(text)] + look(pair, part)
@@ -63,9 +66,7 @@ pub fn look(pair: Duet, part: Part) -> List<Block> {
     return [
       :words("--- The fog lifts, and your two drawings lie one over the other. ---"),
       picture,
-      :words(
-        "{verdict(tonight, valleys.numbered(pair.valley))}\nType `next` to go on, or `again`."
-      ),
+      :words("{verdict(tonight, valleys.lore_of(pair.valley))}\nType `next` to go on, or `again`."),
     ]
   }
 
@@ -91,14 +92,14 @@ fn refusal_text(reason: Refusal, part: Part) -> Text {
   }
 }
 
-fn verdict(tonight: Night, valley: valleys.Valley) -> Text {
+fn verdict(tonight: Night, valley: valleys.Lore) -> Text {
   safe = tonight.count(:safe)
   breaths = tonight.breaths.with_noun("breath", "breaths")
   if safe < tonight.herd.size {
     return "{safe} of {tonight.herd.size} came home, in {breaths}. There is a way to bring them all."
   }
 
-  "Every one is home, in {breaths}. An old song does it in {valley.old_song_breaths()}."
+  "Every one is home, in {breaths}. An old song does it in {valley.old_song_breaths}."
 }
 
 fn farewell(tally: Tally) -> Text {

@@ -25,12 +25,18 @@ pub fn Valley.nightfall(self) -> Night {
   Night(Land.from_map(@map), herd, @has_echo)
 }
 
-pub fn Valley.old_song_breaths(self) -> Int { @old_song.sum(verse => verse.stones.size) }
-
 pub const count = 6
 pub type Number = Int where 1 <= it <= count
 
 pub fn numbered(number: Number) -> read Valley { all[number - 1] }
+
+// All that both players may be told of a valley. It has nothing of the land or the herd.
+pub data Lore { name: Text, arrival: Text, has_echo: Bool, old_song_breaths: Int }
+
+pub fn lore_of(number: Number) -> Lore {
+  Valley { name, arrival, has_echo, old_song, .. } = all[number - 1]
+  Lore { name, arrival, has_echo, old_song_breaths: old_song.sum(verse => verse.stones.size) }
+}
 
 const all: List<Valley> = [
   Valley {
