@@ -202,6 +202,9 @@ pub fn Camps.play(edit self, edit tx: Tx, id: PlayerId, move: Move) {
     (old @players).get(id)?.seat == mover and last Camp.play returned announced
   }
 
+  // Whatever comes of it is announced.
+  claim after Camp.play returned _ { Camps.announce called }
+
   seat = @seat_in_duet(edit tx, id) else return
   outcome = @camps.at_to_edit(seat.camp).play(seat.part, move)
   @announce(edit tx, seat, outcome)
