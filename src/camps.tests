@@ -126,6 +126,41 @@ test "however many moves one player tries, their partner is sent nothing" (
   expect not state.has_output(partner)
 }
 
+// What a player can do without making a choice of their own.
+type Probe = look | wrong_move | join_again | leave_and_return
+
+fn sent_while_probing(part: Part, probes: [Probe], partner_moves: [Move]) -> List<Block> {
+  var state = Camps {}, tx = Tx.for_test(), sent = List<Block>()
+  var player = state.connect(edit tx), partner = state.connect(edit tx)
+  state.act(edit player, :join(part, true))
+  state.act(edit partner, :join(part.other(), true))
+  for probe in probes {
+    for move in partner_moves { state.act(edit partner, :play(move)) }
+    _ = state.take_outbox(partner)
+    match probe {
+      :look => state.look(edit tx, player)
+      :wrong_move => state.play(edit tx, player, :next)
+      :join_again => state.join(edit tx, player, part, "birch", 1)
+      :leave_and_return => {
+        state.leave(edit tx, player)
+        state.join(edit tx, player, part, "birch", 1)
+      }
+    }
+
+    sent.append(state.take_outbox(player).blocks)
+  }
+
+  sent
+}
+
+test "until a player chooses, nothing that they're sent shows whether or what their partner has" (
+  part: Part,
+  probes: [Probe],
+  moves: [Move],
+) {
+  expect sent_while_probing(part, probes, moves) == sent_while_probing(part, probes, [])
+}
+
 test "whatever the others do, and however often, they can't fill a player's outbox" (
   part: Part,
   by_word: Bool,

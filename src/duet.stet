@@ -34,7 +34,9 @@ pub fn Duet.new(valley: valleys.Number) -> Duet {
   Duet { valley, tonight: valleys.numbered(valley).nightfall() }
 }
 
-pub fn Duet.has_chosen(self, part: Part) -> Bool { @first_choice is some((who, _)) and who == part }
+pub spec fn Duet.has_chosen(self, part: Part) -> Bool {
+  @first_choice is some((who, _)) and who == part
+}
 
 spec fn Duet.choice_of(self, part: Part) -> Move? {
   if @first_choice is some((who, move)) and who == part { move } else { none }
