@@ -232,6 +232,18 @@ test "a partner who keeps leaving and coming back can't get a player disconnecte
   })
 }
 
+test "a player who stops reading is disconnected after a minute, which frees their part"
+    with scenarios {
+  with_server(() => {
+    _ = meet("birch")
+    _ = send("bo", "leave\novertone birch\n".repeat(200))  // more than ann's socket holds
+    wait(50s)
+    expect send("cy", "drone birch\n").contains("already singing the drone")
+    wait(20s)
+    expect send("cy", "drone birch\n").contains("You listen for your friend")
+  })
+}
+
 // Leaves cy alone in the camp, as `part`, which bo had when the night began.
 fn hand_camp_to_cy(part: voice.Part) {
   _ = send("ann", "{part.other().name} birch\n")
