@@ -6,7 +6,13 @@
 - How much may the two hear? They're one herder, so both hear the same words: the note, who
   answered it, and roughly from where. Without that, the drone could only guess where to stand.
 - Who is "a player"? There are no accounts, so here it's a connection. Someone who connects again,
-  or who opens the same valley in another camp, can still see both of its drawings.
+  or who opens the same valley in another camp, can still see both of its drawings. So can a pair
+  who both leave and swap parts. Stopping that would take valleys that differ each night, and accounts.
+- Should a friend be able to take their part back from a dead connection? If their network drops
+  without a close, they're told that somebody is already singing it until TCP gives up, which takes
+  minutes. Letting the word take a filled seat would let anyone who guesses it throw a player out.
+- Should an animal be lost in open water? Here a hole bears the next animal as any thin ice does, so
+  that none is lost without a crack first. But the blueprint calls that spot open water.
 
 ## Rules that must always hold
 1. The overtone is always a true harmonic of the drone.
@@ -37,6 +43,6 @@
   has the word can take the empty part. A choice that was waiting is forgotten.
 - Until a night ends, a connection that has had one part in it is refused the other.
 - While a player is far behind in reading, a friend who would join them is told to try again.
-- A visitor is disconnected after 15 minutes with no part and no line. Anyone is, if they stop reading
-  what they're sent. A line of over 256 bytes is ignored.
+- A visitor is disconnected after 15 silent minutes with no part. Time in a part doesn't count.
+  Anyone is, if they stop reading what they're sent. A line of over 256 bytes is ignored.
 - Drawings have ANSI colors until a player types `plain`.

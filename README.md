@@ -14,7 +14,7 @@ Each player connects with a line client, such as `nc 127.0.0.1 9000`. To begin:
 
 | One player types | The other types | |
 |-|-|-|
-| `drone birch` | `overtone birch` | You meet by any word. With none, you get a stranger. |
+| `drone birch` | `overtone birch` | You meet by a word, in a-z and 0-9. With none, you get a stranger. |
 | `mid` | `8` | 150 Hz times 8 is 1200 Hz, and the ewe answers. |
 | `mid 1` | `8` | The herder walks to stone 1, to lead her around the cliff. |
 
@@ -26,7 +26,8 @@ The singing is modeled on the *sygyt* style of *khöömei*, in which melodies ke
 
 ## What's proved
 The numbers are those of the rules in NOTES.md. The proofs cover calls that return, so they don't
-rule out a panic, which would end one connection and undo its change.
+rule out a panic, which would end one connection and undo its change. Several hold until a night
+ends, and that it doesn't end too soon is only tested.
 
 1. **True harmonics.** An overtone's pitch is a whole multiple of its drone's, and there's none
    unless both a drone and a harmonic were chosen. Reading the typed note, and putting it into
@@ -42,18 +43,21 @@ rule out a panic, which would end one connection and undo its change.
      pace is left. Which way it goes around a cliff that bars a diagonal is only tested.
 3. **Neither sees the other's drawing.**
    - Until a night ends, the overtone's drawing depends on the herd alone. The drone's depends only
-     on the land, the marks on its ice, and the two singers. Each mark has an animal under it.
+     on the land, the two singers, and which spots of ice have an animal on them or under them.
+     That the drawings are true pictures is only tested, apart from rule 6.
    - The rest of a screen, and whether a move is refused, depend besides only on the player's own
-     move and on what both may know: the valley, the counts of breaths and animals, the sounds,
-     whether the herder walked, and whether dawn was wanted. Of an animal that answers, that's its
-     kind, its fate, whom it followed, whether it moved, and one of eight directions and three
-     distances. That these words are true of the night is only tested.
+     move and on what both may know: which valley it is, the counts of breaths and animals, the
+     sounds, whether the herder walked, and whether dawn was wanted. Of an animal that answers,
+     that's its kind, its fate, whom it followed, whether it moved, and one of eight directions and
+     three distances, or that it's at your side. That these words are true of the night is only
+     tested. No screen can look up a valley's map.
    - Each screen is put in the outbox of the player who has its part, and no other, also on `look`
      and on coming back. No other code asks for a drawing, and a connection takes only its own
-     outbox. Writing that to the socket is only tested, as are the notices about joining and leaving.
+     outbox. Writing that to the socket is only tested. So is every notice that isn't a screen, such
+     as those about joining and leaving, both here and in rule 4.
    - Until a night ends, a camp won't give one part to a connection that it remembers in the other.
      That it remembers everyone who's still connected is only tested. Someone who connects again
-     counts as a new player.
+     counts as a new player, and a camp that everyone has left remembers nobody.
 4. **Choices are secret.** Until a night ends, no screen or refusal depends on a waiting choice.
    Announcing a held or refused move changes no other player's outbox. A breath goes to both, in the
    same words, unless one is being cut off for not reading. Nothing is proved about timing.
@@ -72,6 +76,9 @@ rule out a panic, which would end one connection and undo its change.
 - No valley can be cleared on one drone, or on one harmonic.
 - What each connection is really sent, in every breath of each valley's song, with a `look` and a
   return at each. Nothing that a player types reaches their partner as words.
+- The blueprint has each singer and each crack on its own spot and no other. Every animal that's
+  still out can be found on the blue and at the ending, even in a crowd.
+- Nothing that others do can fill a player's outbox. The timeouts, and lines that arrive in pieces.
 - Pairing, leaving and coming back, also by players who act at once, and 100 pairs on real sockets.
   Generated players who trade seats are never sent both drawings of a night before its ending.
 
