@@ -43,14 +43,15 @@ ends, and that it doesn't end too soon is only tested.
      pace is left. Which way it goes around a cliff that bars a diagonal is only tested.
 3. **Neither sees the other's drawing.**
    - Until a night ends, the overtone's drawing depends on the herd alone. The drone's depends only
-     on the land, the two singers, and which spots of ice have an animal on them or under them.
+     on the land, the two singers, and the marks that animals have made by being on the ice.
      That the drawings are true pictures is only tested, apart from rule 6.
    - The rest of a screen, and whether a move is refused, depend besides only on the player's own
      move and on what both may know: which valley it is, the counts of breaths and animals, the
      sounds, whether the herder walked, and whether dawn was wanted. Of an animal that answers,
      that's its kind, its fate, whom it followed, whether it moved, and one of eight directions and
      three distances, or that it's at your side. That these words are true of the night is only
-     tested. No screen can look up a valley's map.
+     tested. A screen can't look up a valley's map, though nothing checks that the valley's opening
+     words give none of it away.
    - Each screen is put in the outbox of the player who has its part, and no other, also on `look`
      and on coming back. No other code asks for a drawing, and a connection takes only its own
      outbox. Writing that to the socket is only tested. So is every notice that isn't a screen, such
