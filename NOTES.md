@@ -1,18 +1,7 @@
 # Notes
 
 ## Open questions
-- Is "the ending" each valley's, or only the last one's? Here every valley has an ending, which
-  overlays its two drawings. A pair may then sing that valley again, knowing both.
-- How much may the two hear? They're one herder, so both hear the same words: the note, who
-  answered it, and roughly from where. Without that, the drone could only guess where to stand.
-- Who is "a player"? There are no accounts, so here it's a connection. Someone who connects again,
-  or who opens the same valley in another camp, can still see both of its drawings. So can a pair
-  who both leave and swap parts. Stopping that would take valleys that differ each night, and accounts.
-- Should a friend be able to take their part back from a dead connection? If their network drops
-  without a close, they're told that somebody is already singing it until TCP gives up, which takes
-  minutes. Letting the word take a filled seat would let anyone who guesses it throw a player out.
-- Should an animal be lost in open water? Here a hole bears the next animal as any thin ice does, so
-  that none is lost without a crack first. But the blueprint calls that spot open water.
+None.
 
 ## Rules that must always hold
 1. The overtone is always a true harmonic of the drone.
@@ -20,14 +9,27 @@
    whether we sing it now or the cliffs return it from the last breath.
 3. I never see my partner's drawing before the ending, and nothing I type reaches them as words.
 4. My choice is secret until we've both chosen. Then we hear the same thing.
-5. Every valley can be cleared without losing an animal.
+5. Every valley can be cleared without losing an animal, and so can every wild one, whatever its mark.
 6. No animal is lost without warning: the ice always cracks at least a breath before it breaks.
+7. A mark always gives the same valley, on any server and after a restart.
+8. I'm shown a valley's mark only at its ending, even if my partner typed it.
 
 ## Other rules that a player would notice
-- A valley's ending comes when no animal is still astray, or when both players choose `dawn` in the
-  same breath. A `dawn` from just one is a rest, and both hear that it was wanted.
-- After an ending, the pair goes on only if both type `next`, with or without losses. If either types
-  `again`, they sing the same valley. The final count uses each valley's last night.
+- Each valley has an ending. It comes when no animal is still astray, or when both players choose
+  `dawn` in the same breath. A `dawn` from just one is a rest, and both hear that it was wanted.
+- After an ending, with or without losses, each player chooses `next`, `again` or `wander`. If they
+  differ, `again` beats `wander`, which beats `next`, and both are told which won.
+- `again` repeats that very valley, and `wander` makes a wild one of the same depth. `next` goes a
+  depth deeper, to a wild valley if this one was wild, or home after depth 6. The final count uses
+  each depth's last night.
+- A wild valley has the size, the echo and the numbers of animals, pitches and stones of the old
+  valley of its depth, and thin ice if that has any. Its name and opening line are chosen apart from
+  its land and herd. It arrives within half a second, and other pairs notice no pause.
+- No mistake short of a loss stops a wild valley from being cleared. It can't be cleared on one drone,
+  on one harmonic or without leaving home. Where there's ice, calling one pitch from home over and
+  over loses an animal. Its old song is a real way to clear it, of 8 to 24 breaths.
+- Both players hear who answered a breath, and roughly from where.
+- A hole bears an animal as thin ice does.
 - Only the blueprint shows cracking ice. It marks the spot for as long as an animal stands there,
   and that and the hole that a lost one leaves are all that it shows of the herd. A crack is
   drawn over a hole. Where the herder and the echo share a spot, it has a bracket of each: `[2)`.
@@ -38,10 +40,16 @@
   pitch from both singers follows the nearer, and the herder in a tie.
 - A choice can be changed until the partner has chosen. There's no time limit on a breath.
 - Strangers are paired in the order that they came. If one leaves, the other's game ends.
-- Friends' words are ASCII letters and digits, in either case. They begin in the deeper of the
-  valleys that they ask for. If one leaves, the night is kept while the other stays, and anyone who
-  has the word can take the empty part. A choice that was waiting is forgotten.
-- Until a night ends, a connection that has had one part in it is refused the other.
+- Friends' words are ASCII letters and digits, in either case, and `wild` is one too. They begin at
+  the deeper of the depths that they ask for, in a wild valley if either asks for one.
+- A mark outranks any depth, and both are told that a mark chose the valley. A second, different mark
+  is refused, and the first friend goes on waiting.
+- What follows a friend's word is taken for a badly formed mark if it means nothing else, and has a
+  hyphen or at least eight digits. It's refused with an example.
+- If a friend leaves, the night is kept while the other stays, and anyone who has the word can take
+  the empty part, whatever valley they ask for. A choice that was waiting is forgotten. A filled part
+  can't be taken, even from a dead connection.
+- A player is a connection. Until a night ends, one that has had one part in it is refused the other.
 - While a player is far behind in reading, a friend who would join them is told to try again.
 - A visitor is disconnected after 15 silent minutes with no part. Time in a part doesn't count.
   Anyone is, if they stop reading what they're sent. A line of over 256 bytes is ignored.
