@@ -60,7 +60,7 @@ pub fn Camp.play(edit self, part: Part, move: Move) -> Outcome {
   claim Duet.play.calls.size == 1 and Duet.play returned result
 
   outcome = @pair.play(part, move)
-  if outcome is :night_fell {
+  if outcome is :night_fell(_) {
     @witnesses.retain((id, theirs) => @singers.get(theirs) == id)
   }
 

@@ -81,7 +81,7 @@ fn Camps.act_out(
       @play(edit tx, id, :shape(:tenth))
     }
     :both_end(is_dawn) => for id in ids {
-      @play(edit tx, id, if is_dawn { :dawn } else { :again })
+      @play(edit tx, id, if is_dawn { :dawn } else { :go(:again) })
     }
   }
 }
@@ -139,7 +139,7 @@ fn sent_while_probing(part: Part, probes: [Probe], partner_moves: [Move]) -> Lis
     _ = state.take_outbox(partner)
     match probe {
       :look => state.look(edit tx, player)
-      :wrong_move => state.play(edit tx, player, :next)
+      :wrong_move => state.play(edit tx, player, :go(:next))
       :join_again => state.join(edit tx, player, part, "birch", 1)
       :leave_and_return => {
         state.leave(edit tx, player)

@@ -1,5 +1,5 @@
 // Reads a player's line. No command carries words for another player.
-import ./duet { Move }
+import ./duet { Move, Way }
 import ./valleys
 import ./voice { Drone, Harmonic, Part }
 
@@ -43,8 +43,7 @@ fn parse_join(part: Part, words: [Str]) -> Command? {
 fn parse_move(words: [Str]) -> Move? {
   match words {
     ["dawn"] => :dawn
-    ["next"] => :next
-    ["again"] => :again
+    [word] if Way.from_name(word) is some(way) => :go(way)
     [word] => parse_low_move(word, none) else :shape(try parse_harmonic(word))
     [word, stone] => parse_low_move(word, try parse_stone(stone))
     else => none

@@ -5,7 +5,10 @@ import ./valleys
 import ./voice { Drone, Harmonic, Part, Sound }
 
 // A stone is given by its label. With none, the herder stays put.
-pub type Move = hum(Drone, stone: u8?) | shape(Harmonic) | rest(stone: u8?) | dawn | next | again
+pub type Move = hum(Drone, stone: u8?) | shape(Harmonic) | rest(stone: u8?) | dawn | go(Way)
+
+// Where to go after an ending.
+pub type Way = next | again
 
 pub type Refusal = not_your_part | no_such_stone | night_is_over | night_is_not_over
 
@@ -17,7 +20,13 @@ pub data Breath {
   is_dawn_wanted: Bool,  // by just one of the two
 }
 
-pub type Outcome = refused(Refusal) | held | breathed(Breath) | dawned | night_fell | finished
+pub type Outcome =
+  | refused(Refusal)
+  | held
+  | breathed(Breath)
+  | dawned
+  | night_fell(winner: Way?)  // There's a winner only if the two chose differently.
+  | finished
 
 // Counts each valley that the pair has left behind, by its last night.
 pub data Tally { strays: Int = 0, safe: Int = 0, breaths: Int = 0 }
@@ -48,7 +57,7 @@ pub fn Duet.forget_choice(edit self) { @first_choice = none }
 spec fn is_allowed(tonight: Night, part: Part, move: Move) -> Bool {
   is_ending = tonight.is_over()
   match move {
-    :next | :again => is_ending
+    :go(_) => is_ending
     :dawn | :rest(none) => not is_ending
     :shape(_) => not is_ending and part is :overtone
     :hum(_, none) => not is_ending and part is :drone
@@ -85,7 +94,7 @@ spec fn is_sung(outcome: Outcome, tonight: Night, below: Move, above: Move) -> B
 fn stone_of(move: Move) -> u8? {
   match move {
     :hum(_, stone) | :rest(stone) => stone
-    :shape(_) | :dawn | :next | :again => none
+    :shape(_) | :dawn | :go(_) => none
   }
 }
 
@@ -93,7 +102,7 @@ fn refusal(tonight: Night, part: Part, move: Move) -> Refusal? {
   // Otherwise the overtone could map the stones by asking to stand on them.
   claim if part is :overtone { result != Refusal.no_such_stone }
 
-  is_after_ending = move is :next | :again
+  is_after_ending = move is :go(_)
   if tonight.is_over() {
     return if is_after_ending { none } else { :night_is_over }
   }
@@ -123,9 +132,10 @@ pub fn Duet.play(edit self, part: Part, move: Move) -> Outcome {
   claim if (old self).choice_of(part.other()) is some(theirs) and result is not :refused(_) {
     (below, above) = if part is :drone { (move, theirs) } else { (theirs, move) }
     if old @tonight.is_over() {
-      result is :night_fell | :finished
+      result is :night_fell(_) | :finished
         and @valley
-          == old @valley + Int(result is :night_fell and move is :next and theirs is :next)
+          == old @valley
+            + Int(result is :night_fell(_) and move is :go(:next) and theirs is :go(:next))
     } else {
       is_sung(result, old @tonight, below, above) and @valley == old @valley
     }
@@ -133,7 +143,7 @@ pub fn Duet.play(edit self, part: Part, move: Move) -> Outcome {
 
   claim if result is :breathed(breath) { @tonight == (old @tonight).after(breath.call) }
   claim if result is :dawned { @tonight.is_over() and @tonight.herd == old @tonight.herd }
-  claim if result is :night_fell { @tonight == valleys.numbered(@valley).nightfall() }
+  claim if result is :night_fell(_) { @tonight == valleys.numbered(@valley).nightfall() }
 
   // A choice is held only until the partner's, and is never used twice.
   claim if result is :held {
@@ -146,9 +156,9 @@ pub fn Duet.play(edit self, part: Part, move: Move) -> Outcome {
 
   if refusal(@tonight, part, move) is some(reason) { return :refused(reason) }
   if @first_choice is some((who, theirs)) and who != part {
-    (below, above) = if part is :drone { (move, theirs) } else { (theirs, move) }
     @first_choice = none
-    return if @tonight.is_over() { @move_on(below, above) } else { @sing(below, above) }
+    if move is :go(one) and theirs is :go(other) { return @move_on(one, other) }
+    return if part is :drone { @sing(move, theirs) } else { @sing(theirs, move) }
   }
 
   @first_choice = (part, move)
@@ -186,12 +196,19 @@ fn Duet.sing(edit self, below: Move, above: Move) -> Outcome {
 }
 
 // Nobody is taken from a valley that they want to try again.
-fn Duet.move_on(edit self, below: Move, above: Move) -> Outcome {
+table winner_of(one: Way, other: Way) -> Way {
+  :again | _      => :again
+  _      | :again => :again
+  :next  | :next  => :next
+}
+
+fn Duet.move_on(edit self, one: Way, other: Way) -> Outcome {
   proved require @first_choice is none
 
-  claim result is :night_fell | :finished
+  claim result is :night_fell(_) | :finished
 
-  if below is :next and above is :next {
+  way = winner_of(one, other)
+  if way is :next {
     @tally.strays += @tonight.herd.size
     @tally.safe += @tonight.count(:safe)
     @tally.breaths += @tonight.breaths
@@ -199,5 +216,5 @@ fn Duet.move_on(edit self, below: Move, above: Move) -> Outcome {
   }
 
   @tonight = valleys.numbered(@valley).nightfall()
-  :night_fell
+  :night_fell(if one == other { none } else { way })
 }

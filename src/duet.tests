@@ -27,7 +27,7 @@ test "each player can make only their own part's moves" {
   expect duet.play(:drone, :shape(:sixth)) == :refused(:not_your_part)
   theirs: Move = each(:hum(:low, none), :rest('1'), :rest('9'))
   expect duet.play(:overtone, theirs) == :refused(:not_your_part)
-  expect duet.play(each(Part.all), :next) == :refused(:night_is_not_over)
+  expect duet.play(each(Part.all), :go(:next)) == :refused(:night_is_not_over)
 }
 
 test "dawn takes both players, and for one alone it's a rest" {
@@ -41,11 +41,11 @@ test "dawn takes both players, and for one alone it's a rest" {
 test "the pair goes deeper only if both want to" {
   var duet = Duet(5)
   _ = duet.both(:dawn, :dawn)
-  expect duet.both(:next, :again) == :night_fell
+  expect duet.both(:go(:next), :go(:again)) == :night_fell(:again)
   expect duet.valley == 5 and not duet.tonight.is_over() and duet.tally == Tally {}
 
   _ = duet.both(:dawn, :dawn)
-  expect duet.both(:next, :next) == :night_fell and duet.valley == 6
+  expect duet.both(:go(:next), :go(:next)) == :night_fell(none) and duet.valley == 6
   _ = duet.both(:dawn, :dawn)
-  expect duet.both(:next, :next) == :finished and duet.tally == Tally { strays: 7 }
+  expect duet.both(:go(:next), :go(:next)) == :finished and duet.tally == Tally { strays: 7 }
 }

@@ -146,6 +146,19 @@ test "two players can bring every animal home, in every valley" with scenarios {
   })
 }
 
+test "after an old valley, both are told which choice won, if they differed" with scenarios {
+  with_server(() => {
+    _ = meet("")
+    _ = both("dawn", "dawn")
+    (below, above) = each(("again", "next"), ("next", "again"), ("again", "again"))
+    (for_ann, for_bo) = both(below, above)
+    for shown in [for_ann, for_bo] {
+      expect shown.contains("`again` won") == (below != above)
+      expect shown.contains("The Near Pasture") and shown.contains("Breath 1,")
+    }
+  })
+}
+
 test "either friend can ask to begin in a deeper valley" with scenarios {
   with_server(() => {
     (first, second) = each(("4", ""), ("", "4"), ("4", "2"))

@@ -41,7 +41,9 @@ pub fn report(pair: Duet, part: Part, outcome: Outcome) -> List<Block> {
     :held => [:words("Chosen. Waiting for the {part.other().name}.")]
     :breathed(breath) => [Block.words(hearing.heard(breath))] + look(pair, part)
     :dawned => [Block.words("You pull your coat close, and wait for the light.")] + look(pair, part)
-    :night_fell => arrive(pair, part)
+    :night_fell(none) => arrive(pair, part)
+    :night_fell(some(winner)) =>
+      [Block.words("You chose differently, and `{winner.name}` won.")] + arrive(pair, part)
     :finished => [:words(farewell(pair.tally))]
   }
 }
