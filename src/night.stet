@@ -82,7 +82,7 @@ spec fn has_come(before: Animal, after: Animal, land: Land, call: Call, echo: Ca
 }
 
 // Returns none if the animal isn't called. No other animal has any say in it.
-fn answer_of(stray: Animal, land: Land, call: Call, echo: Call?) -> Answer? {
+pub fn answer_of(stray: Animal, land: Land, call: Call, echo: Call?) -> Answer? {
   claim is_fair(stray, result?.animal else stray, land, call, echo)
   claim is_in_reach(stray, result?.animal else stray, land)
   claim has_come(stray, result?.animal else stray, land, call, echo)
