@@ -1,0 +1,35 @@
+fn first_map(seed: u32, has_ice: Bool) -> List<Text> {
+  var rng = random.new(seed)
+  loop {
+    return draw_map(edit rng, has_ice, "1234", "EGY") else continue
+  }
+}
+
+test "a map has ice just if it's asked for, and each of its marks once" (seed: u32, has_ice: Bool) {
+  map = first_map(seed, has_ice)
+  expect map.size == height and map.all(row => row.size == width)
+
+  marks = map.join("")
+  expect marks.has('~') == has_ice and (has_ice or marks.has('#'))
+  expect "H1234EGY".chars.all(mark => marks.count("{mark}") == 1)
+}
+
+test "no cliff or ice stands alone" (seed: u32, has_ice: Bool) {
+  map = first_map(seed, has_ice)
+  for y, row in map {
+    for x, mark in row.bytes {
+      beside = [row.get(x - 1), row.get(x + 1), map.get(y - 1)?.get(x), map.get(y + 1)?.get(x)]
+      expect mark is not '#' | '~' or beside.has(mark)
+    }
+  }
+}
+
+test "a speck, a puddle, an islet or a walled-off corner is no place" {
+  var sketch = Sketch {}
+  for y in 2..5 { sketch.paint('~', 2, y, 5) }
+  expect sketch.is_a_place()
+
+  (mark, west, y, length) = each(("#", 10, 3, 2), ("~", 9, 0, 5), (".", 4, 3, 1), ("#", 0, 1, 15))
+  sketch.paint(mark[0], west, y, length)
+  expect not sketch.is_a_place()
+}
