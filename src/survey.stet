@@ -89,13 +89,12 @@ fn Survey.is_home(self, here: Position) -> Bool {
 // What's known of a position. `sing` has the first breath of a shortest way home.
 type Finding = unreached | unsolved | home | sing(Choice)
 
-type Chart { findings: List<Finding>, has_dead_end: Bool }
-
 fn Position.index(self) -> Int { (Int(@echoed) * spot_count + @first) * spot_count + @second }
 
-// Visits every position that a pitch's animals can reach alive, by the choices up to `last_choice`.
-fn Survey.chart(edit self, first: Position, last_choice: Choice) -> Chart {
-  var findings = List.filled(spot_count * spot_count * (1 + Int(last_choice)), Finding.unreached)
+// Visits every position that a pitch's animals can reach alive, and returns a finding for each
+// index. Returns none if any of them is a dead end.
+fn Survey.chart(edit self, first: Position) -> List<Finding>? {
+  var findings = List.filled(spot_count * spot_count * @choice_count, Finding.unreached)
   var to_visit: List<Position> = [first], unsolved = List<Position>()
   while to_visit.pop() is some(here) {
     if @is_home(here) {
@@ -105,20 +104,25 @@ fn Survey.chart(edit self, first: Position, last_choice: Choice) -> Chart {
 
     findings[here.index()] = :unsolved
     unsolved.push(here)
-    for choice in resting..=last_choice {
+    var can_survive = false
+    for choice in 0..@choice_count {
       next = @after(here, choice) else continue
+      can_survive = true
       if findings[next.index()] is :unreached {
         findings[next.index()] = :unsolved
         to_visit.push(next)
       }
     }
+
+    // Most dead ends are this plain, and stopping at once halves the time to find a deep valley.
+    if not can_survive { return none }
   }
 
   // Each round solves the positions that are one breath further from home.
-  loop {
+  while not unsolved.is_empty() {
     var solved = List<(Position, Choice)>()
     for here in unsolved {
-      for choice in resting..=last_choice {
+      for choice in 0..@choice_count {
         if @after(here, choice) is some(next) and findings[next.index()] is :home | :sing(_) {
           solved.push((here, choice))
           break
@@ -126,23 +130,20 @@ fn Survey.chart(edit self, first: Position, last_choice: Choice) -> Chart {
       }
     }
 
-    if solved.is_empty() {
-      return Chart { findings, has_dead_end: not unsolved.is_empty() }
-    }
-
+    if solved.is_empty() { return none }
     for (here, choice) in solved { findings[here.index()] = :sing(choice) }
     unsolved.retain(here => findings[here.index()] is :unsolved)
   }
+
+  findings
 }
 
 // Returns a shortest way to bring a pitch's animals home. Returns none if there's none, or if some
 // mistake short of a loss would leave none.
 pub fn Survey.verse_for(edit self, pitch: Int) -> Verse? {
   var here = @first_position(pitch), stones = ""
-  chart = @chart(here, @choice_count - 1)
-  if chart.has_dead_end { return none }
-
-  while chart.findings[here.index()] is :sing(choice) {
+  findings = try @chart(here)
+  while findings[here.index()] is :sing(choice) {
     stones.push(if choice == resting { '-' } else { @start.land.stones[choice - from_home].label })
     here = @after(here, choice) else panic("a way home loses nobody")
   }
@@ -152,6 +153,12 @@ pub fn Survey.verse_for(edit self, pitch: Int) -> Verse? {
 
 // Whether a pitch's animals can all be brought in by resting and singing at home.
 pub fn Survey.can_clear_from_home(edit self, pitch: Int) -> Bool {
-  first = @first_position(pitch)
-  @chart(first, from_home).findings[first.index()] is not :unsolved
+  var to_visit: List<Position> = [@first_position(pitch)], seen = Set<Position>()
+  while to_visit.pop() is some(here) {
+    if @is_home(here) { return true }
+    if not seen.add(here) { continue }
+    for choice in [resting, from_home] { to_visit.push(@after(here, choice) else continue) }
+  }
+
+  false
 }
