@@ -25,6 +25,10 @@ pub fn Valley.nightfall(self) -> Night {
   Night(Land.from_map(@map), herd, @has_echo)
 }
 
+pub fn Valley.has_ice(self) -> Bool { @map.any(row => row.has('~')) }
+
+pub fn Valley.pitches(self) -> List<Int> { Set.of(@strays.map(((_, pitch)) => pitch)).keys() }
+
 pub const count = 6
 pub type Number = Int where 1 <= it <= count
 

@@ -1,0 +1,103 @@
+import ./land
+import ./plain_search { dead_ends, sound_of }
+
+// Returns every night that can come of resting and singing at home, apart from its tracks and
+// count.
+fn nights_at_home(start: Night, pitch: Int) -> List<Night> {
+  herd = start.herd.filter(stray => stray.pitch == pitch)
+  var to_visit: List<Night> = [Night(start.land, herd, start.has_echo)]
+  var seen = Map<(List<(land.Spot, animal.Fate)>, Bool), Night>()
+  while to_visit.pop() is some(here) {
+    position = (here.herd.map(stray => (stray.spot, stray.fate)), here.echo is none)
+    if seen.has(position) { continue }
+    seen[position] = here
+    for sound in [sound_of(pitch), :silence] {
+      to_visit.push(here.after(Call { sound, from: start.stance }))
+    }
+  }
+
+  seen.values()
+}
+
+// This goes by the ticket's words, and uses none of the checks that chose the valley.
+fn expect_worth_singing(valley: Valley, depth: valleys.Number) {
+  start = valley.nightfall()
+  pitches = Set.of(start.herd.map(stray => stray.pitch)).keys()
+  has_ice = valley.map.join("").has('~')
+  expect start.herd.size == [2, 2, 3, 2, 3, 4][depth - 1]
+  expect Set.of(start.herd.map(stray => stray.kind)).size == start.herd.size
+  expect start.herd.all(stray => start.land.at(stray.spot) is :firm)
+  expect pitches.size == start.herd.size - Int(depth is 3 | 6)
+  expect has_ice == (depth is 2 | 3 | 5 | 6) and start.has_echo == (depth >= 4)
+
+  for pitch in pitches { expect dead_ends(start, pitch) == [] }
+  for hertz in [120, 150, 180] {
+    expect not pitches.all(pitch => [6, 8, 9, 10, 12].any(number => hertz * number == pitch))
+  }
+
+  for number in [6, 8, 9, 10, 12] {
+    expect not pitches.all(pitch => [120, 150, 180].any(hertz => hertz * number == pitch))
+  }
+
+  at_home = pitches.map(pitch => nights_at_home(start, pitch))
+  expect at_home.any(nights => nights.all(tonight => tonight.count(:safe) < tonight.herd.size))
+  expect at_home.any(nights => nights.any(tonight => tonight.count(:lost) > 0)) == has_ice
+
+  var tonight = copy start
+  for verse in valley.old_song {
+    for label in verse.stones.bytes {
+      expect not tonight.is_over()
+      from = tonight.land.stone(label)
+      sound: Sound = if label == '-' { :silence } else { sound_of(verse.pitch) }
+      _ = tonight.breathe(Call { sound, from: from else tonight.stance })
+    }
+  }
+
+  expect tonight.count(:safe) == start.herd.size and 8 <= tonight.breaths <= 24
+}
+
+test "any mark's valley takes after the old one, and is worth singing" (mark: Mark) {
+  set_time_limit(120s)
+  expect_worth_singing(valley_of(mark), mark.depth)
+}
+
+test "so is each spare" {
+  depth = each(1..=valleys.count)
+  expect_worth_singing(spares[depth - 1], depth)
+}
+
+test "a song that stops short, runs on or loses an animal doesn't clear a valley" {
+  lake = valleys.numbered(2)
+  expect is_cleared_by_song(lake)
+
+  stones = each("H1H11H", "H1H11HHH", "HHHHHHH")
+  old_song = [lake.old_song[0], Verse { pitch: 1500, stones }]
+  expect not is_cleared_by_song(Valley { ..lake, old_song })
+}
+
+test "any opening line fits a terminal of 80 columns" {
+  expect "{each(fog_lines)} {each(herder_lines)}".size <= 80
+}
+
+test "a mark gives the valley that it always has" {
+  expect valley_of(Mark(6, 0)) == Valley {
+    name: "Raven Pasture",
+    arrival: "The dark seems older here. Your boots sound like someone else's.",
+    has_echo: true,
+    map: [
+      "###..E..~~~....",
+      "#.......~~~.H..",
+      "2.......~~~....",
+      "....R...~~~....",
+      "..Y.....~~~...3",
+      "......4.~......",
+      "..C...~~~.1....",
+    ],
+    strays: [(:camel, 1080), (:yak, 1350), (:ewe, 1200), (:reindeer, 1200)],
+    old_song: [
+      Verse { pitch: 1080, stones: "H4-1H-H" },
+      Verse { pitch: 1350, stones: "34-1H-H" },
+      Verse { pitch: 1200, stones: "4-1H-H" },
+    ],
+  }
+}
