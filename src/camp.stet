@@ -2,6 +2,7 @@
 import ./duet { Duet, Move, Outcome }
 import ./valleys
 import ./voice { Part }
+import ./wild { Wild }
 
 // Each connection gets one, which is never used again.
 pub type PlayerId = Int
@@ -55,11 +56,12 @@ pub fn Camp.release(edit self, part: Part) {
   @pair.forget_choice()
 }
 
-pub fn Camp.play(edit self, part: Part, move: Move) -> Outcome {
-  claim before Duet.play(_, who, played) { who == part and played == move }
-  claim Duet.play.calls.size == 1 and Duet.play returned result
+pub fn Camp.play(edit self, part: Part, move: Move, ready: Wild?) -> Outcome {
+  claim before Duet.play(_, who, played, _) { who == part and played == move }
+  claim Duet.play.calls.size == 1
+  claim if succeeds { Duet.play returned result }
 
-  outcome = @pair.play(part, move)
+  outcome = @pair.play(part, move, ready)
   if outcome is :night_fell(_) {
     @witnesses.retain((id, theirs) => @singers.get(theirs) == id)
   }

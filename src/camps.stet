@@ -10,6 +10,7 @@ import ./page { Block }
 import ./screen { Occasion }
 import ./valleys
 import ./voice { Part }
+import ./wild { Wild }
 
 // A player who falls further behind than this, in blocks, is disconnected.
 const max_outbox_size = 100
@@ -192,9 +193,9 @@ pub fn Camps.look(edit self, edit tx: Tx, id: PlayerId) {
   @show_screen(edit tx, seat.camp, seat.part, :look)
 }
 
-pub fn Camps.play(edit self, edit tx: Tx, id: PlayerId, move: Move) {
+pub fn Camps.play(edit self, edit tx: Tx, id: PlayerId, move: Move, ready: Wild? = none) {
   // A player moves only for their own part, and what's announced is what came of it.
-  claim before Camp.play(_, part, played) {
+  claim before Camp.play(_, part, played, _) {
     played == move and (old @players).get(id)?.seat?.part == part
   }
 
@@ -206,7 +207,7 @@ pub fn Camps.play(edit self, edit tx: Tx, id: PlayerId, move: Move) {
   claim after Camp.play returned _ { Camps.announce called }
 
   seat = @seat_in_duet(edit tx, id) else return
-  outcome = @camps.at_to_edit(seat.camp).play(seat.part, move)
+  outcome = @camps.at_to_edit(seat.camp).play(seat.part, move, ready)
   @announce(edit tx, seat, outcome)
   if outcome is :finished { @strike_camp(edit tx, seat.camp) }
 }

@@ -10,7 +10,9 @@ fn Camps.act(edit self, edit id: PlayerId, action: Action) {
   _ = @take_outbox(id)
   match action {
     :join(part, by_word) => @join(edit tx, id, part, if by_word { "birch" } else { none }, 1)
-    :play(move) => @play(edit tx, id, move)
+    :play(move) => @play(edit tx, id, move) catch wild.Unmade { request } {
+      @play(edit tx, id, move, Wild(request, lot: id))
+    }
     :leave => @leave(edit tx, id)
     :reconnect => {
       @disconnect(edit tx, id)

@@ -3,12 +3,13 @@
 import ./night { Answer, Call, Night }
 import ./valleys
 import ./voice { Drone, Harmonic, Part, Sound }
+import ./wild { Wild }
 
 // A stone is given by its label. With none, the herder stays put.
 pub type Move = hum(Drone, stone: u8?) | shape(Harmonic) | rest(stone: u8?) | dawn | go(Way)
 
 // Where to go after an ending.
-pub type Way = next | again
+pub type Way = next | wander | again
 
 pub type Refusal = not_your_part | no_such_stone | night_is_over | night_is_not_over
 
@@ -28,11 +29,12 @@ pub type Outcome =
   | night_fell(winner: Way?)  // There's a winner only if the two chose differently.
   | finished
 
-// Counts each valley that the pair has left behind, by its last night.
+// Counts each depth that the pair has left behind, by its last night.
 pub data Tally { strays: Int = 0, safe: Int = 0, breaths: Int = 0 }
 
 pub type Duet {
-  pub readonly valley: valleys.Number,
+  pub readonly valley: valleys.Number,  // or the depth, in a wild one
+  pub readonly in_wild: Wild? = none,
   pub readonly tonight: Night,
   pub readonly tally: Tally = Tally {},
   first_choice: (Part, Move)? = none,  // private, so that nothing that's shown can depend on it
@@ -43,12 +45,24 @@ pub fn Duet.new(valley: valleys.Number) -> Duet {
   Duet { valley, tonight: valleys.numbered(valley).nightfall() }
 }
 
+fn nightfall_in(valley: valleys.Number, in_wild: Wild?) -> Night {
+  if in_wild is some(made) { made.valley.nightfall() } else { valleys.numbered(valley).nightfall() }
+}
+
+pub fn Duet.lore(self) -> valleys.Lore {
+  if @in_wild is some(made) { made.valley.lore() } else { valleys.lore_of(@valley) }
+}
+
 pub spec fn Duet.has_chosen(self, part: Part) -> Bool {
   @first_choice is some((who, _)) and who == part
 }
 
 spec fn Duet.choice_of(self, part: Part) -> Move? {
   if @first_choice is some((who, move)) and who == part { move } else { none }
+}
+
+spec fn Duet.is_in_valley_of(self, other: Duet) -> Bool {
+  @valley == other.valley and @in_wild == other.in_wild
 }
 
 pub fn Duet.forget_choice(edit self) { @first_choice = none }
@@ -118,18 +132,32 @@ fn refusal(tonight: Night, part: Part, move: Move) -> Refusal? {
 }
 
 // Takes one player's choice, which replaces their earlier one if their partner hasn't chosen yet.
-pub fn Duet.play(edit self, part: Part, move: Move) -> Outcome {
+// It fails with `wild.Unmade`, and changes nothing, if it leads to a wild valley that isn't
+// `ready`.
+pub fn Duet.play(edit self, part: Part, move: Move, ready: Wild? = none) -> Outcome {
+  // Only the second choice after an ending can need a valley.
+  claim if fails {
+    identical(self, old self)
+      and @tonight.is_over()
+      and move is :go(_)
+      and @has_chosen(part.other())
+  }
+
   // Alone, a player can change nothing that either of them sees.
-  claim if not (old self).has_chosen(part.other()) { result is :held | :refused(_) }
-  claim if result is :held | :refused(_) { @tonight == old @tonight and @valley == old @valley }
+  claim if not (old self).has_chosen(part.other()) { succeeds and result is :held | :refused(_) }
+  claim if succeeds and result is :held | :refused(_) {
+    @tonight == old @tonight and @is_in_valley_of(old self)
+  }
 
   // A move is refused just if it isn't allowed, and then any earlier choice stands.
-  claim (result is :refused(_)) == not is_allowed(old @tonight, part, move)
-  claim if result is :refused(_) { identical(self, old self) }
+  claim (succeeds and result is :refused(_)) == not is_allowed(old @tonight, part, move)
+  claim if succeeds and result is :refused(_) { identical(self, old self) }
 
   // What's sung is this move and the partner's latest, and the night takes just that breath.
-  claim if result is :held { @choice_of(part) == move }
-  claim if (old self).choice_of(part.other()) is some(theirs) and result is not :refused(_) {
+  claim if succeeds and result is :held { @choice_of(part) == move }
+  claim if succeeds
+      and (old self).choice_of(part.other()) is some(theirs)
+      and result is not :refused(_) {
     (below, above) = if part is :drone { (move, theirs) } else { (theirs, move) }
     if old @tonight.is_over() {
       result is :night_fell(_) | :finished
@@ -137,27 +165,39 @@ pub fn Duet.play(edit self, part: Part, move: Move) -> Outcome {
           == old @valley
             + Int(result is :night_fell(_) and move is :go(:next) and theirs is :go(:next))
     } else {
-      is_sung(result, old @tonight, below, above) and @valley == old @valley
+      is_sung(result, old @tonight, below, above) and @is_in_valley_of(old self)
     }
   }
 
-  claim if result is :breathed(breath) { @tonight == (old @tonight).after(breath.call) }
-  claim if result is :dawned { @tonight.is_over() and @tonight.herd == old @tonight.herd }
-  claim if result is :night_fell(_) { @tonight == valleys.numbered(@valley).nightfall() }
+  claim if succeeds and result is :breathed(breath) {
+    @tonight == (old @tonight).after(breath.call)
+  }
+
+  claim if succeeds and result is :dawned {
+    @tonight.is_over() and @tonight.herd == old @tonight.herd
+  }
+
+  claim if succeeds and result is :night_fell(_) {
+    if @in_wild is some(made) {
+      @tonight == made.valley.nightfall()
+    } else {
+      @tonight == valleys.numbered(@valley).nightfall()
+    }
+  }
 
   // A choice is held only until the partner's, and is never used twice.
-  claim if result is :held {
+  claim if succeeds and result is :held {
     @has_chosen(part) and not (old self).has_chosen(part.other())
   }
 
-  claim if result is not :held | :refused(_) {
+  claim if succeeds and result is not :held | :refused(_) {
     not @has_chosen(:drone) and not @has_chosen(:overtone)
   }
 
   if refusal(@tonight, part, move) is some(reason) { return :refused(reason) }
   if @first_choice is some((who, theirs)) and who != part {
+    if move is :go(one) and theirs is :go(other) { return @move_on(one, other, ready) }
     @first_choice = none
-    if move is :go(one) and theirs is :go(other) { return @move_on(one, other) }
     return if part is :drone { @sing(move, theirs) } else { @sing(theirs, move) }
   }
 
@@ -195,19 +235,32 @@ fn Duet.sing(edit self, below: Move, above: Move) -> Outcome {
   :breathed(Breath { call, echo, answers, has_walked, is_dawn_wanted })
 }
 
-// Nobody is taken from a valley that they want to try again.
+// Nobody is taken from a valley that they want to try again, or from a depth that they want more
+// of.
 table winner_of(one: Way, other: Way) -> Way {
-  :again | _      => :again
-  _      | :again => :again
-  :next  | :next  => :next
+  :again  | _       => :again
+  _       | :again  => :again
+  :wander | _       => :wander
+  _       | :wander => :wander
+  :next   | :next   => :next
 }
 
-fn Duet.move_on(edit self, one: Way, other: Way) -> Outcome {
-  proved require @first_choice is none
+// Returns the wild valley that a way leads to, or none if it leads to an old one, or home.
+fn Duet.wild_beyond(self, way: Way, ready: Wild?) -> Wild? {
+  match way {
+    :again => @in_wild
+    :wander => wild.made_for(:fresh(@valley), ready)
+    :next if @in_wild is none => none
+    :next => wild.made_for(:fresh(try valleys.Number.of(@valley + 1)), ready)
+  }
+}
 
-  claim result is :night_fell(_) | :finished
+fn Duet.move_on(edit self, one: Way, other: Way, ready: Wild?) -> Outcome {
+  claim if succeeds { result is :night_fell(_) | :finished }
 
   way = winner_of(one, other)
+  beyond = @wild_beyond(way, ready)
+  @first_choice = none
   if way is :next {
     @tally.strays += @tonight.herd.size
     @tally.safe += @tonight.count(:safe)
@@ -215,6 +268,7 @@ fn Duet.move_on(edit self, one: Way, other: Way) -> Outcome {
     @valley = valleys.Number.of(@valley + 1) else return :finished
   }
 
-  @tonight = valleys.numbered(@valley).nightfall()
+  @tonight = nightfall_in(@valley, beyond)
+  @in_wild = beyond
   :night_fell(if one == other { none } else { way })
 }

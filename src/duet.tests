@@ -1,3 +1,5 @@
+import ./marks { Mark }
+
 // Plays both moves, in each order, and returns what came of them.
 fn Duet.both(edit self, below: Move, above: Move) -> Outcome {
   moves = [(Part.drone, below), (Part.overtone, above)]
@@ -48,4 +50,49 @@ test "the pair goes deeper only if both want to" {
   expect duet.both(:go(:next), :go(:next)) == :night_fell(none) and duet.valley == 6
   _ = duet.both(:dawn, :dawn)
   expect duet.both(:go(:next), :go(:next)) == :finished and duet.tally == Tally { strays: 7 }
+}
+
+// Plays a move as a connection does, and makes any wild valley that it needs with this serial.
+fn Duet.play_with_lot(edit self, part: Part, move: Move, lot: marks.Serial) -> Outcome {
+  before = copy self
+  @play(part, move) catch wild.Unmade { request } {
+    expect self == before
+    @play(part, move, Wild(request, lot))
+  }
+}
+
+// Gives the night up, and has each player choose a way on.
+fn Duet.go_on(edit self, below: Way, above: Way, lot: marks.Serial) -> Outcome {
+  for part in Part.all { _ = @play(part, :dawn) }
+  expect @play(:drone, :go(below)) == :held
+  @play_with_lot(:overtone, :go(above), lot)
+}
+
+test "`again` beats `wander`, which beats `next`, after an old valley or a wild one" {
+  var duet = Duet(2)
+  is_wild = each(false, true)
+  if is_wild { _ = duet.go_on(:wander, :wander, lot: 7) }
+  before = copy duet
+
+  ways = [each(Way.all), each(Way.all)]
+  winner: Way = if ways.has(:again) { :again } else if ways.has(:wander) { :wander } else { :next }
+  :night_fell(told) = duet.go_on(ways[0], ways[1], lot: 8) else panic("no new night")
+  expect told == if ways[0] == ways[1] { none } else { winner }
+
+  (depth, mark) = (duet.valley, duet.in_wild?.mark)
+  match winner {
+    :again => expect duet == before
+    :wander => expect depth == 2 and mark == Mark(2, 8) and duet.tally == Tally {}
+    :next => expect depth == 3 and mark == if is_wild { Mark(3, 8) } else { none }
+  }
+
+  if mark is some(named) { expect duet.tonight == wild.valley_of(named).nightfall() }
+}
+
+test "a valley that was made for something else isn't used" {
+  var duet = Duet(2)
+  _ = duet.both(:dawn, :dawn)
+  _ = duet.play(:drone, :go(:wander))
+  ready = Wild(each(:fresh(3), :marked(Mark(2, 5))), 0)
+  expect duet.play(:overtone, :go(:wander), ready) fails wild.Unmade { request: :fresh(2) }
 }

@@ -159,6 +159,76 @@ test "after an old valley, both are told which choice won, if they differed" wit
   })
 }
 
+// The first word in a text that has the form of a mark.
+fn mark_in(text: Str) -> Text? {
+  words = text.words().map(word => word.trim_chars(ascii_set("`.,")))
+  words.first_where(word => word.size == 10 and word[1] == '-' and word[2..].to_u64() is not none)
+}
+
+// Gives the night up, and returns the mark that both are shown.
+fn end_wild_night() -> Text {
+  (for_ann, for_bo) = both("dawn", "dawn")
+  expect for_ann.cut_text("You pull").1 == for_bo.cut_text("You pull").1
+  expect for_bo.contains("your two drawings lie one over the other")
+  mark_in(for_bo) else panic("the ending has no mark")
+}
+
+// What a player was shown, from the valley's heading on.
+fn arrival_in(text: Str) -> Str { text.cut_text("===").1 else panic("no heading") }
+
+test "strangers can wander after an ending, and not before" with scenarios {
+  with_server(() => {
+    expect meet("").0.contains("The Near Pasture")
+    expect send("ann", "wander\n").contains("The night isn't over.")
+    ending = both("dawn", "dawn").0
+    expect ending.contains("`wander`") and mark_in(ending) is none
+
+    (land, herd) = both("wander", "wander")
+    expect_own_drawings(land, herd)
+    for shown in [land, herd] {
+      expect shown.contains("a wild valley of depth 1 ===") and shown.contains("with 2 still out")
+      expect not shown.contains("a turn late") and not shown.contains(" won.")
+    }
+
+    expect not drawn_in(land).has('~')
+  })
+}
+
+test "after a wild valley, `again` repeats it, `wander` makes another, and `next` goes deeper"
+    with scenarios {
+  with_server(() => {
+    _ = meet("birch 2")
+    _ = both("dawn", "dawn")
+    first = both("wander", "wander")
+    _ = both("rest 1", "rest")
+    mark = end_wild_night()
+
+    repeated = both("wander", "again")
+    expect repeated.0.contains("`again` won") and repeated.1.contains("`again` won")
+    expect arrival_in(repeated.0) == arrival_in(first.0)
+    expect arrival_in(repeated.1) == arrival_in(first.1)
+    expect end_wild_night() == mark
+
+    other = both("next", "wander")
+    expect other.0.contains("`wander` won") and other.1.contains("`wander` won")
+    expect other.0.contains("a wild valley of depth 2")
+      and arrival_in(other.0) != arrival_in(first.0)
+    expect end_wild_night() != mark
+
+    expect both("next", "next").1.contains("a wild valley of depth 3")
+    expect end_wild_night().starts_with("3-")
+  })
+}
+
+test "the final count uses each depth's last night" with scenarios {
+  with_server(() => {
+    _ = send("ann", "drone oak 6\n")
+    expect send("bo", "overtone oak\n").contains("Where the Snow Begins")
+    for move in ["rest", "rest", "dawn", "wander", "rest", "dawn"] { _ = both(move, move) }
+    expect both("next", "next").0.contains("0 of 4 came home, in 1 breath.")
+  })
+}
+
 test "either friend can ask to begin in a deeper valley" with scenarios {
   with_server(() => {
     (first, second) = each(("4", ""), ("", "4"), ("4", "2"))

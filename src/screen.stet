@@ -49,8 +49,14 @@ pub fn report(pair: Duet, part: Part, outcome: Outcome) -> List<Block> {
 }
 
 pub fn arrive(pair: Duet, part: Part) -> List<Block> {
-  valley = valleys.lore_of(pair.valley)
-  var text = "=== {valley.name}, valley {pair.valley} of {valleys.count} ===\n{valley.arrival}"
+  valley = pair.lore()
+  place = if pair.in_wild is none {
+    "valley {pair.valley} of {valleys.count}"
+  } else {
+    "a wild valley of depth {pair.valley}"
+  }
+
+  var text = "=== {valley.name}, {place} ===\n{valley.arrival}"
   if valley.has_echo { text.add("\n\n{echo_warning}") }
   [Block.words(text)] + look(pair, part)
 }
@@ -68,7 +74,7 @@ pub fn look(pair: Duet, part: Part) -> List<Block> {
     return [
       :words("--- The fog lifts, and your two drawings lie one over the other. ---"),
       picture,
-      :words("{verdict(tonight, valleys.lore_of(pair.valley))}\nType `next` to go on, or `again`."),
+      :words(closing_words(pair)),
     ]
   }
 
@@ -80,6 +86,16 @@ pub fn look(pair: Duet, part: Part) -> List<Block> {
   [:words(heading), picture, :words(prompt(part))]
 }
 
+const ways_on = "Type `next` to go on, `again`, or `wander` for a new wild valley of this depth."
+
+fn closing_words(pair: Duet) -> Text {
+  var lines: List<Text> = [verdict(pair.tonight, pair.lore())]
+  if pair.in_wild is some(made) { lines.push("This valley's mark is {made.mark.spelled()}.") }
+
+  lines.push(ways_on)
+  lines.join("\n")
+}
+
 table prompt(part: Part) -> Str {
   :drone    => "Your drone: low, mid, high or rest. To move, add a stone: `mid 1`, `low h`."
   :overtone => "Your harmonic: 6, 8, 9, 10, 12 or rest."
@@ -89,7 +105,7 @@ fn refusal_text(reason: Refusal, part: Part) -> Text {
   match reason {
     :not_your_part => "That is for the {part.other().name} to choose.\n{prompt(part)}"
     :no_such_stone => "There's no such stone in this valley."
-    :night_is_over => "This night is over. Type `next` to go on, or `again`."
+    :night_is_over => "This night is over.\n{ways_on}"
     :night_is_not_over => "The night isn't over. To give it up, both of you choose `dawn`."
   }
 }

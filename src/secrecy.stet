@@ -69,7 +69,7 @@ pub proof fn no_screen_tells_more(a: Duet, b: Duet, part: Part, in_a: Occasion, 
 // A refusal costs no breath, so it mustn't let a player ask about the valley, or their partner.
 pub fn a_refusal_tells_no_more(edit a: Duet, edit b: Duet, part: Part, move: Move) -> Bool {
   proved require seem_alike(a, b, part)
-  claim result
+  claim succeeds and result
 
   in_a = a.play(part, move)
   in_b = b.play(part, move)

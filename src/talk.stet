@@ -1,4 +1,5 @@
 // Handles one player's connection: it sends what's in their outbox, and reads their commands.
+import cores
 import net
 import shared_state
 import tasks
@@ -7,7 +8,9 @@ import ./camp { PlayerId }
 import ./camps { Shared }
 import ./command
 import ./guide
+import ./marks
 import ./page
+import ./wild { Wild }
 
 const max_line_size = 256
 const lobby_timeout = 15m
@@ -29,7 +32,7 @@ fn disconnect(id: PlayerId) {
 pub fn handle_connection(edit connection: listener.Connection) {
   // A connection reads only its own player's outbox, and makes only that player's moves.
   claim before camps.Camps.take_outbox(_, player) { last camps.Camps.connect returned player }
-  claim before camps.Camps.play(_, _, player, _) { last camps.Camps.connect returned player }
+  claim before camps.Camps.play(_, _, player, _, _) { last camps.Camps.connect returned player }
 
   visitor = Visitor { id: shared_state.change(Shared, (state, tx) => state.connect(edit tx)) }
   var has_color = true, is_line_too_long = false
@@ -56,7 +59,9 @@ pub fn handle_connection(edit connection: listener.Connection) {
     match command.parse(line) {
       some(:join(part, word, valley)) =>
         shared_state.change(Shared, (state, tx) => state.join(edit tx, id, part, word, valley))
-      some(:play(move)) => shared_state.change(Shared, (state, tx) => state.play(edit tx, id, move))
+      some(:play(move)) => with_valley_ready(edit connection, id, ready => {
+        shared_state.change(Shared, (state, tx) => state.play(edit tx, id, move, ready))
+      })
       some(:look) => shared_state.change(Shared, (state, tx) => state.look(edit tx, id))
       some(:leave) => shared_state.change(Shared, (state, tx) => state.leave(edit tx, id))
       some(:help) => tell(id, guide.help())
@@ -67,6 +72,28 @@ pub fn handle_connection(edit connection: listener.Connection) {
       some(:quit) => return connection.send("Go well.\r\n")
       none =>
         tell(id, "The fog swallows that, and nobody hears it. `help` lists what you can type.")
+    }
+  }
+}
+
+// Tries a change until it has the wild valley that it needs, if any. That's made on another thread,
+// so other players go on meanwhile, and each try sees the camp as it is by then.
+fn with_valley_ready(
+  edit connection: listener.Connection,
+  id: PlayerId,
+  change: fn(Wild?) fails wild.Unmade,
+) {
+  var ready: Wild? = none
+  loop {
+    return change(ready) catch wild.Unmade { request } {
+      connection.flush()
+      lot = Random.below(marks.serial_count)
+      ready = cores.compute(() => Wild(request, lot))
+      if ready is none {
+        return tell(id, "The fog is too thick to find that valley. Try again.")
+      }
+
+      continue
     }
   }
 }

@@ -37,10 +37,12 @@ pub fn numbered(number: Number) -> read Valley { all[number - 1] }
 // All that both players may be told of a valley. It has nothing of the land or the herd.
 pub data Lore { name: Text, arrival: Text, has_echo: Bool, old_song_breaths: Int }
 
-pub fn lore_of(number: Number) -> Lore {
-  Valley { name, arrival, has_echo, old_song, .. } = all[number - 1]
+pub fn Valley.lore(self) -> Lore {
+  Valley { name, arrival, has_echo, old_song, .. } = self
   Lore { name, arrival, has_echo, old_song_breaths: old_song.sum(verse => verse.stones.size) }
 }
+
+pub fn lore_of(number: Number) -> Lore { all[number - 1].lore() }
 
 const all: List<Valley> = [
   Valley {

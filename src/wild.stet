@@ -18,6 +18,33 @@ const max_song_breaths = 24
 // the odds that any mark at all uses these up are about one in a trillion.
 const max_drafts = 10_000
 
+// Which wild valley a pair needs: a new one of some depth, or the one that a player's mark names.
+pub type Request = fresh(valleys.Number) | marked(Mark)
+
+pub type Wild {
+  pub readonly request: Request,
+  pub readonly mark: Mark,
+  pub readonly valley: Clearable,
+}
+
+// A fresh valley takes `lot` as its serial.
+pub fn Wild.new(request: Request, lot: marks.Serial) -> Wild {
+  mark = match request {
+    :fresh(depth) => Mark(depth, lot)
+    :marked(given) => given
+  }
+
+  Wild { request, mark, valley: valley_of(mark) }
+}
+
+// Making a valley takes too long to do while the camps are held. So a change that needs one fails
+// with this, and its caller makes the valley and tries the change again.
+pub data Unmade { request: Request }
+
+pub fn made_for(request: Request, ready: Wild?) -> Wild {
+  if ready is some(made) and made.request == request { made } else { fail Unmade { request } }
+}
+
 // A valley whose old song has been sung through, and brought every animal home.
 pub type Clearable = Valley where is_cleared_by_song(it)
 
