@@ -1,18 +1,18 @@
 // One duet, and who may sit in its two seats.
 import ./duet { Duet, Move, Outcome }
-import ./valleys
 import ./voice { Part }
 import ./wild { Wild }
+import ./wishes { Wish }
 
 // Each connection gets one, which is never used again.
 pub type PlayerId = Int
 
-pub type Denial = seat_taken | has_seen_other_part
+pub type Denial = seat_taken | has_seen_other_part | marks_differ
 
 pub type Camp {
   pub readonly pair: Duet,
   pub readonly singers: Map<Part, PlayerId> = Map(),
-  has_begun: Bool = false,
+  wish: Wish? = wishes.no_wish,  // what's been asked for, until two have met and the duet begins
   witnesses: Map<PlayerId, Part> = Map(),  // who has had each part tonight, even if they've left
 }
   // Until the ending, a player who has had one part can't come to have the other.
@@ -23,28 +23,53 @@ pub type Camp {
     old @pair.tonight.is_over() or every id, part in old @witnesses { @witnesses.get(id) == part }
   }
 
-pub fn Camp.new(valley: valleys.Number) -> Camp { Camp { pair: Duet(valley) } }
+// Nobody sees this duet, which is replaced when two players meet.
+pub fn Camp.new() -> Camp { Camp { pair: Duet(1) } }
 
-// Seats a player, or returns why not. A pair begins in the deeper of the valleys that they ask for.
-pub fn Camp.admit(edit self, id: PlayerId, part: Part, valley: valleys.Number) -> Denial? {
+// Seats a player, or returns why not. It fails with `wild.Unmade` if the two are to begin in a wild
+// valley that isn't `ready`.
+pub fn Camp.admit(edit self, id: PlayerId, part: Part, wish: Wish, ready: Wild? = none) -> Denial? {
   require @singers.get(part.other()) != id
 
   // A free seat is denied to nobody else.
-  claim (result is none)
+  claim (fails or result is none)
     == (not (old @singers).has(part)
-      and (old @pair.tonight.is_over() or (old @witnesses).get(id) != part.other()))
-  claim if result is none { @singers.get(part) == id } else { identical(self, old self) }
+      and (old @pair.tonight.is_over() or (old @witnesses).get(id) != part.other())
+      and not (old @wish is some(:wild(:marked(first)))
+        and wish is :wild(:marked(second))
+        and first != second))
+  claim if succeeds and result is none {
+    @singers.get(part) == id
+  } else {
+    identical(self, old self)
+  }
+
   claim @singers.get(part.other()) == (old @singers).get(part.other())
+
+  // Whoever comes back to a kept night gets that night, whatever they ask for.
+  claim if old @wish is none { succeeds and @pair == old @pair and @wish is none }
 
   if @singers.has(part) { return :seat_taken }
   if @witnesses.get(id) == part.other() and not @pair.tonight.is_over() {
     return :has_seen_other_part
   }
 
-  if not @has_begun and valley > @pair.valley { @pair = Duet(valley) }
+  if @wish is some(earlier) {
+    agreed = wishes.combine(earlier, wish) else return :marks_differ
+    if @singers.has(part.other()) {
+      @pair = match agreed {
+        :tame(valley) => Duet(valley)
+        :wild(request) => Duet.beginning_in(wild.made_for(request, ready))
+      }
+
+      @wish = none
+    } else {
+      @wish = agreed
+    }
+  }
+
   @singers[part] = id
   @witnesses[id] = part
-  if @singers.size == 2 { @has_begun = true }
   none
 }
 
@@ -79,13 +104,13 @@ pub fn Camp.forget_witnesses(edit self, is_connected: fn(PlayerId) -> Bool) {
 }
 
 test "a camp remembers only the witnesses who are still connected" {
-  var camp = Camp(1)
+  var camp = Camp()
   for id in 1..=9 {
-    expect camp.admit(id, :drone, 1) is none
+    expect camp.admit(id, :drone, :tame(1)) is none
     camp.release(:drone)
   }
 
   camp.forget_witnesses(id => id == 4)
   expect camp.witnesses.keys() == [4]
-  expect camp.admit(4, :overtone, 1) == :has_seen_other_part
+  expect camp.admit(4, :overtone, :tame(1)) == :has_seen_other_part
 }

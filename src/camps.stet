@@ -8,9 +8,9 @@ import ./duet { Move, Outcome }
 import ./guide
 import ./page { Block }
 import ./screen { Occasion }
-import ./valleys
 import ./voice { Part }
 import ./wild { Wild }
+import ./wishes { Wish }
 
 // A player who falls further behind than this, in blocks, is disconnected.
 const max_outbox_size = 100
@@ -123,7 +123,8 @@ pub fn Camps.join(
   id: PlayerId,
   part: Part,
   word: Word?,
-  valley: valleys.Number,
+  wish: Wish,
+  ready: Wild? = none,
 ) {
   if @is_seated(id) {
     return @tell(edit tx, id, "You have a part already. Type `leave` first.")
@@ -134,10 +135,10 @@ pub fn Camps.join(
   }
 
   camp_id: CampId = if word is some(agreed) { :friends(agreed) } else { @stranger_camp(id, part) }
-  if not @camps.has(camp_id) { @camps.put(camp_id, Camp(valley)) }
+  if not @camps.has(camp_id) { @camps.put(camp_id, Camp()) }
   edit camp = @camps.at_to_edit(camp_id)
   camp.forget_witnesses(witness => @players.has(witness))
-  if camp.admit(id, part, valley) is some(denial) {
+  if camp.admit(id, part, wish, ready) is some(denial) {
     return @tell(edit tx, id, guide.denial_text(denial, part))
   }
 

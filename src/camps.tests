@@ -1,15 +1,24 @@
 import ./drawing { Paper }
 
-type Action = join(Part, by_word: Bool) | play(Move) | leave | reconnect
+type Action = join(Part, by_word: Bool, wish: Wish) | play(Move) | leave | reconnect
 
 type Who = Int where 0 <= it < 5
+
+// Joins as a connection does, making any wild valley that's needed.
+fn Camps.join_birch(edit self, id: PlayerId, part: Part, wish: Wish) {
+  var tx = Tx.for_test()
+  @join(edit tx, id, part, "birch", wish) catch wild.Unmade { request } {
+    @join(edit tx, id, part, "birch", wish, Wild(request, lot: id))
+  }
+}
 
 // A connection takes its outbox before it reads each line.
 fn Camps.act(edit self, edit id: PlayerId, action: Action) {
   var tx = Tx.for_test()
   _ = @take_outbox(id)
   match action {
-    :join(part, by_word) => @join(edit tx, id, part, if by_word { "birch" } else { none }, 1)
+    :join(part, false, _) => @join(edit tx, id, part, none, :tame(1))
+    :join(part, true, wish) => @join_birch(id, part, wish)
     :play(move) => @play(edit tx, id, move) catch wild.Unmade { request } {
       @play(edit tx, id, move, Wild(request, lot: id))
     }
@@ -62,16 +71,10 @@ test "whatever players do, their seats stay in order, and nothing is left behind
 type Guest = Int where 0 <= it < 3
 type Visit = sit(Part) | leave | reconnect | look | both_sing(stone: Bool) | both_end(is_dawn: Bool)
 
-fn Camps.act_out(
-  edit self,
-  edit ids: List<PlayerId>,
-  who: Guest,
-  visit: Visit,
-  valley: valleys.Number,
-) {
+fn Camps.act_out(edit self, edit ids: List<PlayerId>, who: Guest, visit: Visit, wish: Wish) {
   var tx = Tx.for_test()
   match visit {
-    :sit(part) => @join(edit tx, ids[who], part, "birch", valley)
+    :sit(part) => @join_birch(ids[who], part, wish)
     :leave => @leave(edit tx, ids[who])
     :reconnect => {
       @disconnect(edit tx, ids[who])
@@ -90,14 +93,14 @@ fn Camps.act_out(
 
 // This goes only by what the players are sent, and knows nothing of seats or witnesses.
 test "however seats change hands, nobody is sent both drawings of a night before its ending" (
-  valley: valleys.Number,
+  wish: Wish,
   visits: [(Guest, Visit)],
 ) {
   var state = Camps {}, tx = Tx.for_test(), seen = Map<PlayerId, Paper>()
   var ids = List.filled_by(3, _ => state.connect(edit tx))
   opening: List<(Guest, Visit)> = [(0, :sit(:drone)), (1, :sit(:overtone))]
   for (who, visit) in opening + visits {
-    state.act_out(edit ids, who, visit, valley)
+    state.act_out(edit ids, who, visit, wish)
     if state.camps.is_empty() { seen.clear() }
 
     for id in ids {
@@ -120,8 +123,8 @@ test "however many moves one player tries, their partner is sent nothing" (
   var state = Camps {}, tx = Tx.for_test()
   player = state.connect(edit tx)
   partner = state.connect(edit tx)
-  state.join(edit tx, player, part, none, 1)
-  state.join(edit tx, partner, part.other(), none, 1)
+  state.join(edit tx, player, part, none, :tame(1))
+  state.join(edit tx, partner, part.other(), none, :tame(1))
   _ = state.take_outbox(partner)
 
   for move in moves { state.play(edit tx, player, move) }
@@ -134,18 +137,18 @@ type Probe = look | wrong_move | join_again | leave_and_return
 fn sent_while_probing(part: Part, probes: [Probe], partner_moves: [Move]) -> List<Block> {
   var state = Camps {}, tx = Tx.for_test(), sent = List<Block>()
   var player = state.connect(edit tx), partner = state.connect(edit tx)
-  state.act(edit player, :join(part, true))
-  state.act(edit partner, :join(part.other(), true))
+  state.act(edit player, :join(part, true, :tame(1)))
+  state.act(edit partner, :join(part.other(), true, :tame(1)))
   for probe in probes {
     for move in partner_moves { state.act(edit partner, :play(move)) }
     _ = state.take_outbox(partner)
     match probe {
       :look => state.look(edit tx, player)
       :wrong_move => state.play(edit tx, player, :go(:next))
-      :join_again => state.join(edit tx, player, part, "birch", 1)
+      :join_again => state.join(edit tx, player, part, "birch", :tame(1))
       :leave_and_return => {
         state.leave(edit tx, player)
-        state.join(edit tx, player, part, "birch", 1)
+        state.join(edit tx, player, part, "birch", :tame(1))
       }
     }
 
@@ -171,8 +174,8 @@ test "whatever the others do, and however often, they can't fill a player's outb
 ) {
   var state = Camps {}, tx = Tx.for_test(), player = state.connect(edit tx)
   var others = List.filled_by(3, _ => state.connect(edit tx))
-  state.act(edit player, :join(part, by_word))
-  state.act(edit others[0], :join(part.other(), by_word))
+  state.act(edit player, :join(part, by_word, :tame(1)))
+  state.act(edit others[0], :join(part.other(), by_word, :tame(1)))
   state.act(edit player, :play(own_move))
 
   for _ in 0..max_outbox_size {

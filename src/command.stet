@@ -1,13 +1,16 @@
 // Reads a player's line. No command carries words for another player.
 import ./duet { Move, Way }
+import ./marks { Mark }
 import ./valleys
 import ./voice { Drone, Harmonic, Part }
+import ./wishes { Wish }
 
 // What two friends have agreed to meet by.
 pub type Word = Text where not it.is_empty() and it.bytes.all(c => c.is_letter() or c.is_digit())
 
 pub type Command =
-  | join(Part, word: Word?, valley: valleys.Number)
+  | join(Part, word: Word?, wish: Wish)
+  | bad_mark
   | play(Move)
   | look
   | leave
@@ -32,13 +35,25 @@ pub fn parse(line: [u8]) -> Command? {
 }
 
 fn parse_join(part: Part, words: [Str]) -> Command? {
+  if words.is_empty() { return :join(part, none, wishes.no_wish) }
+
+  word = try Word.of(words[0])
+  if parse_wish(words[1..]) is some(wish) { return :join(part, word, wish) }
+  if marks.is_attempted(words[1..].join(" ")) { :bad_mark } else { none }
+}
+
+fn parse_wish(words: [Str]) -> Wish? {
   match words {
-    [] => :join(part, none, 1)
-    [word] => :join(part, try Word.of(word), 1)
-    [word, valley] => :join(part, try Word.of(word), try valleys.Number.of(try valley.to_int()))
+    [] => wishes.no_wish
+    ["wild"] => :wild(:fresh(1))
+    [depth, "wild"] => :wild(:fresh(try parse_depth(depth)))
+    [word] if marks.parse(word) is some(mark) => :wild(:marked(mark))
+    [depth] => :tame(try parse_depth(depth))
     else => none
   }
 }
+
+fn parse_depth(word: Str) -> valleys.Number? { valleys.Number.of(try word.to_int()) }
 
 fn parse_move(words: [Str]) -> Move? {
   match words {
@@ -63,8 +78,12 @@ fn parse_stone(word: Str) -> u8? {
   if word.size == 1 and word[0].is_digit() { word[0] } else { none }
 }
 
-expect parse("drone") == :join(:drone, none, 1)
-expect parse(" Overtone Birch 4 ") == :join(:overtone, "birch", 4)
+expect parse("drone") == :join(:drone, none, :tame(1))
+expect parse(" Overtone Birch 4 ") == :join(:overtone, "birch", :tame(4))
+expect parse("drone wild") == :join(:drone, "wild", :tame(1))
+expect parse("drone wild WILD") == :join(:drone, "wild", :wild(:fresh(1)))
+expect parse("drone birch 4 wild") == :join(:drone, "birch", :wild(:fresh(4)))
+expect parse("drone birch 4-07315528") == :join(:drone, "birch", :wild(:marked(Mark(4, 7315528))))
 expect parse("low") == :play(:hum(:low, none))
 expect parse("HIGH 2") == :play(:hum(:high, '2'))
 expect parse("rest home") == :play(:rest('H'))
@@ -73,6 +92,12 @@ expect parse("12") == :play(:shape(:twelfth))
 test "anything else is no command" {
   line = each("", "7", "11", "low 12", "8 2", "drone birch 7", "drone b!rch", "mind the ice")
   expect parse(line) is none
+}
+
+test "a mark that's badly formed, or isn't alone, is told apart from other nonsense" {
+  mark = each("7-00000001", "5-123", "500000001", "5 00000001", "5 - 1", "5-00000001 wild")
+  expect parse("drone fir {mark}") == :bad_mark
+  expect parse("drone fir {each("7 wild", "wild 4", "wilder")}") is none
 }
 
 test "no bytes make the parser panic" (line: [u8]) { _ = parse(line) }

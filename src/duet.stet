@@ -45,6 +45,10 @@ pub fn Duet.new(valley: valleys.Number) -> Duet {
   Duet { valley, tonight: valleys.numbered(valley).nightfall() }
 }
 
+pub fn Duet.beginning_in(take made: Wild) -> Duet {
+  Duet { valley: made.mark.depth, tonight: made.valley.nightfall(), in_wild: made }
+}
+
 fn nightfall_in(valley: valleys.Number, in_wild: Wild?) -> Night {
   if in_wild is some(made) { made.valley.nightfall() } else { valleys.numbered(valley).nightfall() }
 }

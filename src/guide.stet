@@ -25,11 +25,17 @@ pub fn waiting_for(part: Part, word: Str?) -> Text {
   "You listen for your friend, who should type `{part.name} {agreed}`..."
 }
 
+pub const bad_mark = """
+  That isn't a mark. A mark is a depth from 1 to 6, a hyphen and eight digits,
+  as in `drone birch 2-05813947`.
+  """
+
 pub fn denial_text(denial: Denial, part: Part) -> Text {
   match denial {
     :seat_taken => "Somebody is already singing the {part.name} by that word."
     :has_seen_other_part =>
       "You have seen this night as the {part.other().name}. Until it ends, that is your part."
+    :marks_differ => "Your friend gave a different mark. To sing their valley, leave yours out."
   }
 }
 

@@ -1,6 +1,6 @@
 // These tests run the real main on a simulated network and clock.
 import tasks
-import server/scenarios { checkpoint, close, send_sigterm, wait, write_bytes }
+import server/scenarios { checkpoint, close, kill, send_sigterm, start, wait, write_bytes }
 import ./valleys
 import ./voice
 
@@ -226,6 +226,114 @@ test "the final count uses each depth's last night" with scenarios {
     expect send("bo", "overtone oak\n").contains("Where the Snow Begins")
     for move in ["rest", "rest", "dawn", "wander", "rest", "dawn"] { _ = both(move, move) }
     expect both("next", "next").0.contains("0 of 4 came home, in 1 breath.")
+  })
+}
+
+// Seats ann and bo, who each add these words to their part, and returns all that each is sent.
+fn meet_asking(below: Str, above: Str) -> (Text, Text) {
+  waiting = send("ann", "drone {below}\n")
+  for_bo = send("bo", "overtone {above}\n")
+  (waiting + receive("ann"), for_bo)
+}
+
+test "a wild valley's mark is shown at its ending, and gives that valley after a restart"
+    with scenarios {
+  with_server(() => {
+    (land, herd) = meet_asking("birch wild", "birch 3")
+    expect land.contains("a wild valley of depth 3") and drawn_in(land).has('~')
+    expect not land.contains("a turn late") and not land.contains("A mark chose")
+    pitches = herd.lines().filter_map(line => line.cut_text("walks toward").1)
+    expect pitches.size == 3 and Set.of(pitches).size == 2
+    expect mark_in(land + herd + send("ann", "look\n") + send("bo", "look\n")) is none
+    mark = end_wild_night()
+    expect mark.starts_with("3-") and send("bo", "look\n").contains("`drone WORD {mark}`")
+
+    kill()
+    start([])
+    for name in ["ann", "bo"] { close(name) }
+    (land_again, herd_again) = meet_asking("elm {mark}", "elm 6")
+    for (now, before) in [(land_again, land), (herd_again, herd)] {
+      expect now.contains("A mark chose this valley.") and mark_in(now) is none
+      expect arrival_in(now).replace("A mark chose this valley.\r\n\r\n", "") == arrival_in(before)
+    }
+
+    expect end_wild_night() == mark
+  })
+}
+
+test "if either friend asks for wild, both get it, at the deeper depth" with scenarios {
+  with_server(() => {
+    (one, other, depth) =
+      each(("wild", "", 1), ("4 wild", "2", 4), ("2 wild", "5", 5), ("6 wild", "3 wild", 6))
+    (below, above) = each((one, other), (other, one))
+    (land, herd) = meet_asking("birch {below}", "birch {above}")
+    expect [land, herd].all(shown => shown.contains("a wild valley of depth {depth} ==="))
+  })
+}
+
+test "wild valleys differ between camps, and between runs of the server" with scenarios {
+  with_server(() => {
+    var seen = Set<Text>()
+    for _ in 0..2 {
+      for word in ["birch", "elm"] {
+        _ = meet("{word} wild")
+        expect seen.add(end_wild_night())
+        for name in ["ann", "bo"] { close(name) }
+      }
+
+      kill()
+      start([])
+    }
+  })
+}
+
+test "a second, different mark is refused, and the first friend goes on waiting" with scenarios {
+  with_server(() => {
+    (waiting, refused) = meet_asking("ash 5-00000001", "ash {each("5-00000002", "6-00000001")}")
+    expect refused.contains("different mark") and mark_in(waiting + refused) is none
+    expect waiting.ends_with("who should type `overtone ash`...\r\n\r\n")
+
+    shown = send("bo", "overtone ash {each("", "6 wild", "5-00000001")}\n")
+    expect shown.contains("A mark chose") and shown.contains("Breath 1,") and mark_in(shown) is none
+    expect end_wild_night() == "5-00000001"
+
+    expect both("again", "again").1.contains("A mark chose")
+    expect end_wild_night() == "5-00000001"
+    expect not both("wander", "wander").1.contains("A mark chose")
+  })
+}
+
+test "a friend who is turned away, or who gave up waiting, has no say in the valley"
+    with scenarios {
+  with_server(() => {
+    _ = send("cy", "drone ash 5-00000001\nleave\n")
+    _ = send("ann", "drone ash\n")
+    expect send("cy", "drone ash 5-00000001\n").contains("already singing")
+    expect send("bo", "overtone ash\n").contains("The Near Pasture")
+  })
+}
+
+test "a badly formed mark is refused with an example, and opens no camp" with scenarios {
+  with_server(() => {
+    example =
+      mark_in(send("cy", "drone fir {each("7-00000001", "5-123")}\n")) else panic("no example")
+    expect send("cy", "look\n").contains("Type `drone` or `overtone`")
+    expect meet("fir {example}").0.contains("A mark chose")
+  })
+}
+
+test "`wild` by itself is just a friend's word" with scenarios {
+  with_server(() => { expect meet("wild").0.contains("The Near Pasture") })
+}
+
+test "whoever comes back to a wild night gets that night, whatever valley they ask for"
+    with scenarios {
+  with_server(() => {
+    _ = meet("pine {each("2 wild", "4-07315528")}")
+    for _ in 0..2 { _ = both("low 1", "10") }
+    before = send("bo", "look\n")
+    back = send("bo", "leave\novertone pine {each("1-00000001", "6 wild")}\n")
+    expect before.starts_with("--- Breath 3,") and back.ends_with(before) and mark_in(back) is none
   })
 }
 

@@ -57,6 +57,7 @@ pub fn arrive(pair: Duet, part: Part) -> List<Block> {
   }
 
   var text = "=== {valley.name}, {place} ===\n{valley.arrival}"
+  if pair.in_wild?.request is some(:marked(_)) { text.add("\n\nA mark chose this valley.") }
   if valley.has_echo { text.add("\n\n{echo_warning}") }
   [Block.words(text)] + look(pair, part)
 }
@@ -90,7 +91,11 @@ const ways_on = "Type `next` to go on, `again`, or `wander` for a new wild valle
 
 fn closing_words(pair: Duet) -> Text {
   var lines: List<Text> = [verdict(pair.tonight, pair.lore())]
-  if pair.in_wild is some(made) { lines.push("This valley's mark is {made.mark.spelled()}.") }
+  if pair.in_wild is some(made) {
+    mark = made.mark.spelled()
+    lines.push("This valley's mark is {mark}. To come back, or to send friends here,")
+    lines.push("begin with `drone WORD {mark}` or `overtone WORD {mark}`.")
+  }
 
   lines.push(ways_on)
   lines.join("\n")

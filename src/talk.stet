@@ -57,8 +57,10 @@ pub fn handle_connection(edit connection: listener.Connection) {
 
     if line.trim().is_empty() { continue }
     match command.parse(line) {
-      some(:join(part, word, valley)) =>
-        shared_state.change(Shared, (state, tx) => state.join(edit tx, id, part, word, valley))
+      some(:join(part, word, wish)) => with_valley_ready(edit connection, id, ready => {
+        shared_state.change(Shared, (state, tx) => state.join(edit tx, id, part, word, wish, ready))
+      })
+      some(:bad_mark) => tell(id, guide.bad_mark)
       some(:play(move)) => with_valley_ready(edit connection, id, ready => {
         shared_state.change(Shared, (state, tx) => state.play(edit tx, id, move, ready))
       })
