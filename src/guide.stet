@@ -66,21 +66,30 @@ pub fn help() -> Text {
     block it. Thin ice cracks at its first step, which only the drone can see, and
     it stops. If its next step is onto more ice, it's lost.
 
-    The drone     low, mid, high   sing from where you stand
-                  low 2, mid h     walk to a stone or home, and then sing
-                  rest, rest 2     be silent
-    The overtone  6, 8, 9, 10, 12  bring out that harmonic
-                  rest             leave the drone bare
-    Either        dawn             end this night, if you both choose it
-                  next, again      after an ending, go on or try once more
-                  look             see your drawing again
-                  plain, color     turn the colors off or on
-                  leave, quit      give up your part, or disconnect
-    To begin      drone, overtone  sing with a stranger
-                  drone WORD       sing with a friend, or come back to one
-                  drone WORD 4     the same, beginning in valley 4
+    The drone     low, mid, high     sing from where you stand
+                  low 2, mid h       walk to a stone or home, and then sing
+                  rest, rest 2       be silent
+    The overtone  6, 8, 9, 10, 12    bring out that harmonic
+                  rest               leave the drone bare
+    Either        dawn               end this night, if you both choose it
+                  next, again        after an ending, go on or try once more
+                  wander             after an ending, find a new wild valley
+                  look               see your drawing again
+                  plain, color       turn the colors off or on
+                  leave, quit        give up your part, or disconnect
+    To begin      drone, overtone    sing with a stranger
+                  drone WORD         sing with a friend, or come back to one
+                  drone WORD 4       the same, beginning in valley 4
+                  drone WORD wild    in a wild valley, which nobody has seen
+                  drone WORD 4 wild  in a wild valley of depth 4
+                  drone WORD MARK    in the wild valley that has that mark
 
-    You can change your choice until your partner has made theirs.
+    You can change your choice until your partner has made theirs. If you differ
+    at an ending, `again` beats `wander`, and `wander` beats `next`.
+
+    A wild valley is made for the night, and takes after the old valley of its
+    depth. `next` goes on from it to a deeper wild one. Its ending shows its mark,
+    a depth, a hyphen and eight digits, which names that valley on any server.
     """
 }
 
@@ -98,6 +107,6 @@ fn pitch_table() -> Text {
 }
 
 test "the guide fits a terminal of 80 columns" {
-  text: Text = each(welcome, help(), introduction(:drone), introduction(:overtone))
+  text: Text = each(welcome, help(), bad_mark, introduction(:drone), introduction(:overtone))
   expect text.lines().all(line => line.size <= 80)
 }

@@ -1,8 +1,10 @@
 // These tests run the real main on a simulated network and clock.
 import tasks
 import server/scenarios { checkpoint, close, kill, send_sigterm, start, wait, write_bytes }
+import ./marks
 import ./valleys
 import ./voice
+import ./wild
 
 fn with_server(scenario: fn()) {
   scenarios.run(main, settings: ["--listen", "127.0.0.1:8090"], scenario)
@@ -33,6 +35,7 @@ test "a visitor is welcomed, and help shows the pitches that the voice can sing"
   with_server(() => {
     expect receive("ann").contains("Type `drone` or `overtone`")
     expect send("ann", "help\r\n").contains("mid  150 Hz   900  1200  1350  1500  1800")
+    expect send("ann", "help\n").contains(each("wander", "drone WORD 4 wild", "drone WORD MARK"))
     expect write_bytes("ann", "quit\n", 1s).is_closed()
   })
 }
@@ -119,9 +122,9 @@ test "a shutdown doesn't wait for players, and tells them" with scenarios {
 }
 
 // What the two players type, in each breath of a valley's old song.
-fn old_song_lines(number: valleys.Number) -> List<(Text, Text)> {
+fn old_song_lines(valley: valleys.Valley) -> List<(Text, Text)> {
   var lines = List<(Text, Text)>()
-  for verse in valleys.numbered(number).old_song {
+  for verse in valley.old_song {
     (drone, harmonic) = voice.ways_to_sing(verse.pitch)[0]
     for stone in verse.stones.chars {
       lines.push((if stone == '-' { "rest" } else { "{drone.name} {stone}" }, "{harmonic.number}"))
@@ -136,7 +139,7 @@ test "two players can bring every animal home, in every valley" with scenarios {
     _ = meet("")
     var last = ""
     for number in 1..=valleys.count {
-      for (below, above) in old_song_lines(number) { last = both(below, above).0 }
+      for (below, above) in old_song_lines(valleys.numbered(number)) { last = both(below, above).0 }
       expect last.contains("Every one is home")
       last = both("next", "next").1
     }
@@ -364,7 +367,7 @@ test "each screen of each valley is the player's own, also on looking and on com
   with_server(() => {
     number = each(1..=valleys.count)
     var shown = meet("birch {number}")
-    for (below, above) in old_song_lines(number) {
+    for (below, above) in old_song_lines(valleys.numbered(number)) {
       expect_own_drawings(shown.0, shown.1)
       expect_own_drawings(send("ann", "look\n"), send("bo", "look\n"))
 
@@ -379,6 +382,36 @@ test "each screen of each valley is the player's own, also on looking and on com
     }
 
     expect shown.0 == shown.1 and shown.0.contains("Every one is home")
+  })
+}
+
+test "two players can clear wild valleys of every depth, and are sent no mark or other drawing early"
+    with scenarios {
+  with_server(() => {
+    _ = meet("birch wild")
+    var last = ""
+    for depth in 1..=valleys.count {
+      mark = marks.parse(end_wild_night()) else panic("not a mark")
+      expect mark.depth == depth
+
+      var shown = both("again", "again")
+      song = old_song_lines(wild.valley_of(mark))
+      for (below, above) in song {
+        looked = (send("ann", "look\nnext\n"), send("bo", "look\nwander\n"))
+        for (land, herd) in [shown, looked] {
+          expect_own_drawings(land, herd)
+          expect mark_in(land + herd) is none
+        }
+
+        shown = both(below, above)
+      }
+
+      expect shown.0 == shown.1 and mark_in(shown.0) == mark.spelled()
+      expect shown.0.contains("home, in {song.size} breaths. An old song does it in {song.size}.")
+      last = both("next", "next").0
+    }
+
+    expect last.contains("16 of 16 came home")
   })
 }
 
@@ -554,5 +587,59 @@ test "choices that arrive at once make exactly one breath" with scenarios {
       seen = first[i] + receive(name)
       expect seen.count("The ewe bleats") == 1 and seen.contains("Breath 2")
     }
+  })
+}
+
+// Sends each line at once, and returns all that each sender is then sent.
+fn race(lines: [(Str, Str)]) -> List<Text> {
+  first = simulate(only: [], () => tasks.map(lines, ((name, line)) => send(name, "{line}\n")))
+  List.filled_by(lines.size, i => first[i] + receive(lines[i].0))
+}
+
+test "friends who arrive at once with marks get one valley, whose mark they both gave"
+    with scenarios {
+  with_server(() => {
+    _ = send("ann", "drone oak\n")
+    seen = race([("bo", "overtone oak 2-00000001"), ("cy", "overtone oak 3-00000002")])
+    expect seen.count(text => text.contains("already singing")) == 1
+    expect receive("ann").count("=== ") == 1
+
+    (winner, mark) = if seen[0].contains("A mark chose") {
+      ("bo", "2-00000001")
+    } else {
+      ("cy", "3-00000002")
+    }
+
+    _ = send("ann", "dawn\n")
+    expect mark_in(send(winner, "dawn\n")) == mark
+  })
+}
+
+test "a choice that's changed while a valley is being made leads both to the same night"
+    with scenarios {
+  with_server(() => {
+    _ = meet("birch 2 wild")
+    _ = end_wild_night()
+    _ = send("ann", "next\n")
+    seen = race([("ann", "wander"), ("bo", "next")])
+    depth = if seen[0].contains("The night isn't over") { 3 } else { 2 }
+    for shown in seen {
+      expect shown.count("=== ") == 1 and shown.contains("a wild valley of depth {depth}")
+      expect shown.contains("`wander` won") == (depth == 2)
+    }
+  })
+}
+
+test "a friend who leaves while a valley is being made comes back to the night that their partner has"
+    with scenarios {
+  with_server(() => {
+    _ = meet("birch")
+    _ = both("dawn", "dawn")
+    _ = send("ann", "wander\n")
+    seen = race([("ann", "leave"), ("bo", "wander")])
+    has_wandered = seen[1].contains("a wild valley")
+    expect seen[1].contains("Half a voice") != has_wandered
+    expect send("ann", "drone birch\n")
+      .contains(if has_wandered { "Breath 1," } else { "fog lifts" })
   })
 }

@@ -1,4 +1,6 @@
 import ./duet { Move }
+import ./marks { Mark }
+import ./wild { Wild }
 
 fn text_of(blocks: [Block]) -> Text { page.render(blocks, has_color: false) }
 
@@ -23,5 +25,13 @@ test "a partner's choice doesn't show" (part: Part, move: Move, number: valleys.
 
 test "every screen fits a terminal of 80 columns" {
   blocks = arrive(Duet(each(1..=valleys.count)), each(Part.all))
+  expect text_of(blocks).lines().all(line => line.size <= 80)
+}
+
+test "so does every screen of a wild valley" (mark: Mark, part: Part) {
+  var pair = Duet.beginning_in(Wild(:marked(mark), 0))
+  var blocks = report(pair, part, :night_fell(:wander))
+  for who in Part.all { _ = pair.play(who, :dawn) }
+  blocks.append(look(pair, part) + report(pair, part, :refused(:night_is_over)))
   expect text_of(blocks).lines().all(line => line.size <= 80)
 }
