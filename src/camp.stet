@@ -46,6 +46,25 @@ pub fn Camp.admit(edit self, id: PlayerId, part: Part, wish: Wish, ready: Wild? 
 
   claim @singers.get(part.other()) == (old @singers).get(part.other())
 
+  // If either gave a mark, the two begin at nightfall in the valley that it names.
+  claim if succeeds and result is none and (old @singers).has(part.other()) {
+    every asked in [old @wish else wishes.no_wish, wish] {
+      if old @wish is not none and asked is :wild(:marked(mark)) {
+        @pair.in_wild is some(made)
+          and made.mark == mark
+          and @pair.tonight == made.valley.nightfall()
+      }
+    }
+  }
+
+  // A friend's wish waits for the other's.
+  claim if succeeds
+      and result is none
+      and (old @singers).is_empty()
+      and old @wish == wishes.no_wish {
+    @wish == wish
+  }
+
   // Whoever comes back to a kept night gets that night, whatever they ask for.
   claim if old @wish is none { succeeds and @pair == old @pair and @wish is none }
 

@@ -40,6 +40,7 @@ pub type Duet {
   first_choice: (Part, Move)? = none,  // private, so that nothing that's shown can depend on it
 }
   claim if @first_choice is some((who, move)) { is_allowed(@tonight, who, move) }
+  claim if @in_wild is some(made) { made.mark.depth == @valley }
 
 pub fn Duet.new(valley: valleys.Number) -> Duet {
   Duet { valley, tonight: valleys.numbered(valley).nightfall() }
@@ -107,6 +108,22 @@ spec fn is_sung(outcome: Outcome, tonight: Night, below: Move, above: Move) -> B
     and breath.echo == tonight.echo?.sound
     and breath.has_walked == (breath.call.from != tonight.stance)
     and breath.is_dawn_wanted == (below is :dawn or above is :dawn)
+}
+
+// `again` keeps that very valley and `wander` takes a fresh one, while `next` stays wild or tame.
+spec fn Duet.has_gone_on(self, before: Duet, one: Way, other: Way, winner: Way?) -> Bool {
+  is_fresh = @in_wild is some(made) and made.request == :fresh(@valley)
+  if one is :again or other is :again {
+    @is_in_valley_of(before)
+      and @tally == before.tally
+      and (if one == other { winner is none } else { winner is some(:again) })
+  } else if one is :wander or other is :wander {
+    is_fresh
+      and @tally == before.tally
+      and (if one == other { winner is none } else { winner is some(:wander) })
+  } else {
+    winner is none and if before.in_wild is none { @in_wild is none } else { is_fresh }
+  }
 }
 
 fn stone_of(move: Move) -> u8? {
@@ -187,6 +204,12 @@ pub fn Duet.play(edit self, part: Part, move: Move, ready: Wild? = none) -> Outc
     } else {
       @tonight == valleys.numbered(@valley).nightfall()
     }
+  }
+
+  claim if succeeds and result is :night_fell(winner) {
+    move is :go(mine)
+      and (old self).choice_of(part.other()) is some(:go(theirs))
+      and @has_gone_on(old self, mine, theirs, winner)
   }
 
   // A choice is held only until the partner's, and is never used twice.

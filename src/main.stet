@@ -9,12 +9,16 @@ import server/listener
 import ./camps { Shared }
 import ./clearing
 import ./drawing
+import ./marks
 import ./secrecy
 import ./talk
 
 // A drawing or a screen leaves only by `show_screen`, whose claim says who gets it.
 claim never uses drawing.drawing_for except [camps.Camps.show_screen]
 claim never uses camps.Camps.show except [camps.Camps.show_screen, camps.Camps.tell]
+
+// So does a mark, and secrecy.stet proves that no screen depends on one before the ending.
+claim never uses marks.Mark.spelled except [camps.Camps.show_screen]
 
 data Options is cli.Cli {
   listen: net.Address,  // where players connect

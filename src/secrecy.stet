@@ -1,17 +1,30 @@
-// Proves that what a player is shown can't depend on their partner's drawing or waiting choice.
-// Each proof compares two duets that differ only in those. Nothing calls this code.
+// Proves that what a player is shown can't depend on their partner's drawing or waiting choice,
+// or on a wild valley's mark. Each proof compares two duets that differ only in those. Nothing
+// calls this code.
 import ./drawing
 import ./duet { Duet, Move, Outcome }
 import ./hearing
 import ./screen { Occasion }
 import ./voice { Part }
 
+// Two wild valleys may have the same words, and differ in their marks, maps, herds and songs.
+spec fn have_one_heading(a: Duet, b: Duet) -> Bool {
+  a.valley == b.valley and match (a.in_wild, b.in_wild) {
+    (none, none) => true
+    (some(one), some(other)) => one.valley.name == other.valley.name
+      and one.valley.arrival == other.valley.arrival
+      and one.valley.has_echo == other.valley.has_echo
+      and (one.request is :marked(_)) == (other.request is :marked(_))
+    else => false
+  }
+}
+
 // Before an ending, this is all that a player may know: their own drawing, and what both are told.
 spec fn seem_alike(a: Duet, b: Duet, part: Part) -> Bool {
   not a.tonight.is_over()
     and not b.tonight.is_over()
     and drawing.look_alike(a.tonight, b.tonight, part)
-    and a.valley == b.valley
+    and have_one_heading(a, b)
     and a.tally == b.tally
     and a.tonight.breaths == b.tonight.breaths
     and a.tonight.count(:astray) == b.tonight.count(:astray)

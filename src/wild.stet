@@ -26,6 +26,11 @@ pub type Wild {
   pub readonly mark: Mark,
   pub readonly valley: Clearable,
 }
+  claim if valley_of(@mark) returns named { @valley == named }
+  claim match @request {
+    :fresh(depth) => @mark.depth == depth
+    :marked(given) => @mark == given
+  }
 
 // A fresh valley takes `lot` as its serial.
 pub fn Wild.new(request: Request, lot: marks.Serial) -> Wild {
@@ -66,14 +71,16 @@ fn is_cleared_by_song(valley: Valley) -> Bool {
 
 // This uses no port, so it can't depend on the server or the time.
 pub fn valley_of(mark: Mark) -> Clearable uses nothing {
-  search(mark, max_drafts) else spares[mark.depth - 1]
+  search(mark, max_drafts)
+    else Clearable.of(spares[mark.depth - 1])
+    else panic("the build has sung each spare")
 }
 
 // The build makes these, so that even a mark whose drafts all fail has a valley. Each serial is one
 // whose first draft is kept.
 const spare_serials: List<marks.Serial> = [14, 9, 21, 3, 68, 213]
 
-const spares: List<Clearable> = List.filled_by(valleys.count, i => {
+const spares: List<Valley> = List.filled_by(valleys.count, i => {
   search(Mark(i + 1, spare_serials[i]), drafts: 1) else panic("a spare's first draft wasn't kept")
 })
 
