@@ -21,6 +21,24 @@ Each player connects with a line client, such as `nc 127.0.0.1 9000`. To begin:
 `help` has all the rules and commands, and `plain` turns the colors off. Nothing is saved, but
 `drone birch 4` begins in the fourth valley.
 
+If a friend drops out, they can come back by the same word while their partner stays. A filled part
+can't be taken, even from a dead connection. So if their network fails without closing it, they have
+to wait some minutes, until TCP gives up on it.
+
+### Wild valleys
+A wild valley is made for the night. It has a depth from 1 to 6, and takes after the old valley of
+that number, with new land, stones, animals and pitches.
+
+| Type | To |
+|-|-|
+| `drone birch wild`, `drone birch 4 wild` | Begin in one. If either friend asks, both get it, at the deeper depth asked for. |
+| `wander`, at any ending | Go to a new one of the same depth. Strangers can too. |
+| `again` or `next`, after one | Sing that very valley again, or go to a wild one a depth deeper, and home after depth 6. |
+| `drone birch 4-07315528` | Begin in the valley with that mark, on any server. Its ending shows a valley's mark. |
+
+`overtone` works as `drone` does. If you choose differently at an ending, `again` beats `wander`, and
+`wander` beats `next`. If friends give different marks, the second is refused.
+
 The singing is modeled on the *sygyt* style of *khöömei*, in which melodies keep to the 6th, 8th,
 9th, 10th and 12th harmonics. The valleys, and animals that each have a pitch, are invented.
 
@@ -46,8 +64,9 @@ ends, and that it doesn't end too soon is only tested.
      on the land, the two singers, and the marks that animals have made by being on the ice.
      That the drawings are true pictures is only tested, apart from rule 6.
    - The rest of a screen, and whether a move is refused, depend besides only on the player's own
-     move and on what both may know: which valley it is, the counts of breaths and animals, the
-     sounds, whether the herder walked, and whether dawn was wanted. Of an animal that answers,
+     move and on what both may know: the valley's number, the counts of breaths and animals, the
+     sounds, whether the herder walked, and whether dawn was wanted. Of a wild valley, that's also
+     its name, opening line and echo, and whether a mark chose it. Of an animal that answers,
      that's its kind, its fate, whom it followed, whether it moved, and one of eight directions and
      three distances, or that it's at your side. That these words are true of the night is only
      tested. A screen can't look up a valley's map, though nothing checks that the valley's opening
@@ -62,12 +81,18 @@ ends, and that it doesn't end too soon is only tested.
 4. **Choices are secret.** Until a night ends, no screen or refusal depends on a waiting choice.
    Announcing a held or refused move changes no other player's outbox. A breath goes to both, in the
    same words, unless one is being cut off for not reading. Nothing is proved about timing.
-5. **Every valley can be cleared** without a loss: the build plays a known song as two players'
-   moves.
+5. **Every old valley can be cleared** without a loss: the build plays a known song as two players'
+   moves. For wild ones, this is checked as it runs.
 6. **The ice warns.** An animal is lost only if it was already on the ice when the breath began. Each
    blueprint has a `*` on the spot of every animal on the ice, and the warning in its legend, even
    where there's a hole or a singer too. The drone's screen has that blueprint after every breath
    that doesn't end the night.
+7. **A mark names one valley.** A wild valley is worked out from its mark alone, with no clock, file
+   or other chance. Friends who give a mark begin in its valley, and whoever comes back to a kept
+   night gets that night. `again` keeps the valley, and beats `wander`, which beats `next`. Reading
+   and spelling a mark are only tested, and so is that a later build gives the same valleys.
+8. **A mark waits for the ending.** Until a night ends, no screen depends on its mark, beyond the
+   parts of the valley that rule 3 allows. No code but a screen's spells a mark out.
 
 ## What's only tested
 - No mistake short of a loss stops a valley from being cleared. A script visits every position of
@@ -75,13 +100,20 @@ ends, and that it doesn't end too soon is only tested.
   searches it one pitch at a time, and slow/dead_ends.stet searches all of it. It's proved that an
   animal ignores the other animals and pitches, which both searches rely on.
 - No valley can be cleared on one drone, or on one harmonic.
+- Generated marks' valleys take after the old ones, and pass a second, plainer search: they have no
+  dead end, need both players to change notes and the herder to leave home, and have an old song of
+  8 to 24 breaths. Where there's ice, calling from home can lose an animal. They have no specks.
+- 6,000 marks give different maps, each within half a second, and the same valleys as they always have.
 - What each connection is really sent, in every breath of each valley's song, with a `look` and a
   return at each. Nothing that a player types reaches their partner as words.
 - The blueprint has each singer and each crack on its own spot and no other. Every animal that's
   still out can be found on the blue and at the ending, even in a crowd.
 - Nothing that others do can fill a player's outbox. The timeouts, and lines that arrive in pieces.
 - Pairing, leaving and coming back, also by players who act at once, and 100 pairs on real sockets.
+  That includes choices that change while a wild valley is being made.
   Generated players who trade seats are never sent both drawings of a night before its ending.
 
 ## What's checked as it runs
+- A wild valley is used only after its old song has been sung through, and has brought every animal
+  home. If 10,000 drafts for a mark were all to fail, it would get a spare that the build has checked.
 - A screen is shown only to a seat that's filled, and no player is given both seats of a camp.

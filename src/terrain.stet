@@ -112,9 +112,11 @@ fn Sketch.patch_sizes(self, marks: Str) -> List<Int> {
   sizes
 }
 
-// What's drawn later can cut what was drawn earlier into specks, or wall a corner off.
+// What's drawn later can cut what was drawn earlier into specks, or wall a corner off. And a
+// valley needs some cliff, if only for the echo to come from.
 fn Sketch.is_a_place(self) -> Bool {
-  @patch_sizes(".~").size == 1
+  @rows.any(row => row.has('#'))
+    and @patch_sizes(".~").size == 1
     and @patch_sizes("~").all(size => size >= min_lake_size)
     and ["#", "."].all(mark => @patch_sizes(mark).all(size => size >= min_patch_size))
 }

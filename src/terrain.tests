@@ -5,12 +5,15 @@ fn first_map(seed: u32, has_ice: Bool) -> List<Text> {
   }
 }
 
-test "a map has ice just if it's asked for, and each of its marks once" (seed: u32, has_ice: Bool) {
+test "a map has cliffs, ice just if it's asked for, and each of its marks once" (
+  seed: u32,
+  has_ice: Bool,
+) {
   map = first_map(seed, has_ice)
   expect map.size == height and map.all(row => row.size == width)
 
   marks = map.join("")
-  expect marks.has('~') == has_ice and (has_ice or marks.has('#'))
+  expect marks.has('~') == has_ice and marks.has('#')
   expect "H1234EGY".chars.all(mark => marks.count("{mark}") == 1)
 }
 
@@ -24,9 +27,11 @@ test "no cliff or ice stands alone" (seed: u32, has_ice: Bool) {
   }
 }
 
-test "a speck, a puddle, an islet or a walled-off corner is no place" {
+test "a bare plain, a speck, a puddle, an islet or a walled-off corner is no place" {
   var sketch = Sketch {}
   for y in 2..5 { sketch.paint('~', 2, y, 5) }
+  expect not sketch.is_a_place()
+  sketch.paint('#', 0, 6, 3)
   expect sketch.is_a_place()
 
   (mark, west, y, length) = each(("#", 10, 3, 2), ("~", 9, 0, 5), (".", 4, 3, 1), ("#", 0, 1, 15))
