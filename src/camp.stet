@@ -22,6 +22,9 @@ pub type Camp {
   claim every method except [forget_witnesses] {
     old @pair.tonight.is_over() or every id, part in old @witnesses { @witnesses.get(id) == part }
   }
+  // Once two have met, nobody's wish counts again.
+  claim if @singers.has(:drone) and @singers.has(:overtone) { @wish is none }
+  claim every method { old @wish is not none or @wish is none }
 
 // Nobody sees this duet, which is replaced when two players meet.
 pub fn Camp.new() -> Camp { Camp { pair: Duet(1) } }
@@ -30,6 +33,8 @@ pub fn Camp.new() -> Camp { Camp { pair: Duet(1) } }
 // valley that isn't `ready`.
 pub fn Camp.admit(edit self, id: PlayerId, part: Part, wish: Wish, ready: Wild? = none) -> Denial? {
   require @singers.get(part.other()) != id
+
+  claim if fails { wish is :wild(_) or old @wish is some(:wild(_)) }
 
   // A free seat is denied to nobody else.
   claim (fails or result is none)

@@ -156,12 +156,16 @@ fn refusal(tonight: Night, part: Part, move: Move) -> Refusal? {
 // It fails with `wild.Unmade`, and changes nothing, if it leads to a wild valley that isn't
 // `ready`.
 pub fn Duet.play(edit self, part: Part, move: Move, ready: Wild? = none) -> Outcome {
-  // Only the second choice after an ending can need a valley.
+  // Only a second choice that leads to a new wild valley can fail, and not once that's ready.
+  claim if fails { identical(self, old self) and @tonight.is_over() }
   claim if fails {
-    identical(self, old self)
-      and @tonight.is_over()
-      and move is :go(_)
-      and @has_chosen(part.other())
+    move is :go(mine)
+      and @choice_of(part.other()) is some(:go(theirs))
+      and mine is not :again
+      and theirs is not :again
+      and (mine is :wander or theirs is :wander or @in_wild is not none)
+      and not (ready?.request is some(:fresh(depth))
+        and depth == @valley + Int(mine is :next and theirs is :next))
   }
 
   // Alone, a player can change nothing that either of them sees.
