@@ -1,7 +1,9 @@
 # Notes
 
 ## Open questions
-None.
+- Should a trade that's agreed during a night wait for that night's ending? The ticket lets a pair
+  agree at any time, but trading then would show each player the other's drawing, against rule 3. So
+  it waits, even in the first breath. A pair who want it sooner can both choose `dawn`, then `again`.
 
 ## Rules that must always hold
 1. The overtone is always a true harmonic of the drone.
@@ -13,6 +15,8 @@ None.
 6. No animal is lost without warning: the ice always cracks at least a breath before it breaks.
 7. A mark always gives the same valley, on any server and after a restart.
 8. I'm shown a valley's mark only at its ending, even if my partner typed it.
+9. My part never changes unless we've both asked for it.
+10. A trade moves no animal, and changes no count.
 
 ## Other rules that a player would notice
 - Each valley has an ending. It comes when no animal is still astray, or when both players choose
@@ -50,6 +54,15 @@ None.
   the empty part, whatever valley they ask for. A choice that was waiting is forgotten. A filled part
   can't be taken, even from a dead connection.
 - A player is a connection. Until a night ends, one that has had one part in it is refused the other.
+- `swap` from a player who has a partner offers to trade parts. Both are told, and the partner just
+  once, with how to accept. It costs no breath, and leaves a waiting choice as it is. An unanswered
+  offer lapses, with no notice, when the next night begins or either player leaves. With no part or no
+  partner, `swap` is answered as `look` is.
+- The partner's `swap` agrees the trade, and both are told. At an ending it's made at once. During a
+  night it's made when the night ends, and until then nothing changes: a waiting choice stands, and
+  another `swap` only reminds its sender. It's off if either player leaves first.
+- On trading, each gets the new part's introduction and the ending again, and a waiting choice is
+  forgotten. The word, the valley and the count are kept. Notices, and coming back, go by the new parts.
 - While a player is far behind in reading, a friend who would join them is told to try again.
 - A visitor is disconnected after 15 silent minutes with no part. Time in a part doesn't count.
   Anyone is, if they stop reading what they're sent. A line of over 256 bytes is ignored.
