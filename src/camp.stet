@@ -12,6 +12,7 @@ pub type Denial = seat_taken | has_seen_other_part | marks_differ
 pub type Camp {
   pub readonly pair: Duet,
   pub readonly singers: Map<Part, PlayerId> = Map(),
+  pub readonly askers: Set<Part> = Set(),  // who has asked to trade parts
   wish: Wish? = wishes.no_wish,  // what's been asked for, until two have met and the duet begins
   witnesses: Map<PlayerId, Part> = Map(),  // who has had each part tonight, even if they've left
 }
@@ -103,6 +104,7 @@ pub fn Camp.release(edit self, part: Part) {
 
   @singers.swap_remove(part)
   @pair.forget_choice()
+  @askers.clear()
 }
 
 pub fn Camp.play(edit self, part: Part, move: Move, ready: Wild?) -> Outcome {
@@ -113,10 +115,14 @@ pub fn Camp.play(edit self, part: Part, move: Move, ready: Wild?) -> Outcome {
   outcome = @pair.play(part, move, ready)
   if outcome is :night_fell(_) {
     @witnesses.retain((id, theirs) => @singers.get(theirs) == id)
+    @askers.clear()
   }
 
   outcome
 }
+
+// Returns false if this player had asked already.
+pub fn Camp.ask_to_trade(edit self, part: Part) -> Bool { @askers.add(part) }
 
 // Keeps a camp from growing while one player holds it and others come and go.
 pub fn Camp.forget_witnesses(edit self, is_connected: fn(PlayerId) -> Bool) {

@@ -232,6 +232,16 @@ fn Camps.announce(edit self, edit tx: Tx, mover: Seat, outcome: Outcome) {
   }
 }
 
+pub fn Camps.swap(edit self, edit tx: Tx, id: PlayerId) {
+  seat = @seat_in_duet(edit tx, id) else return
+  edit camp = @camps.at_to_edit(seat.camp)
+  is_news = camp.ask_to_trade(seat.part)
+  partner: PlayerId = camp.singers.get(seat.part.other()) else panic("a duet has both singers")
+
+  @tell(edit tx, id, guide.offer_made(seat.part.other()))
+  if is_news { @tell(edit tx, partner, guide.offer_from(seat.part)) }
+}
+
 pub fn Camps.leave(edit self, edit tx: Tx, id: PlayerId) {
   @vacate(edit tx, id)
   @tell(edit tx, id, guide.how_to_join)

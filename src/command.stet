@@ -12,6 +12,7 @@ pub type Command =
   | join(Part, word: Word?, wish: Wish)
   | bad_mark
   | play(Move)
+  | swap
   | look
   | leave
   | help
@@ -24,6 +25,7 @@ pub fn parse(line: [u8]) -> Command? {
   if Part.from_name(try words.first()) is some(part) { return parse_join(part, words[1..]) }
 
   match words {
+    ["swap"] => :swap
     ["look"] => :look
     ["leave"] => :leave
     ["help" | "?"] => :help
@@ -84,6 +86,7 @@ expect parse("drone wild") == :join(:drone, "wild", :tame(1))
 expect parse("drone wild WILD") == :join(:drone, "wild", :wild(:fresh(1)))
 expect parse("drone birch 4 wild") == :join(:drone, "birch", :wild(:fresh(4)))
 expect parse("drone birch 4-07315528") == :join(:drone, "birch", :wild(:marked(Mark(4, 7315528))))
+expect parse("Swap") == :swap and parse("swap now") is none
 expect parse("low") == :play(:hum(:low, none))
 expect parse("HIGH 2") == :play(:hum(:high, '2'))
 expect parse("rest home") == :play(:rest('H'))

@@ -39,6 +39,12 @@ pub fn denial_text(denial: Denial, part: Part) -> Text {
   }
 }
 
+pub fn offer_made(to: Part) -> Text { "You have offered to trade parts with the {to.name}." }
+
+pub fn offer_from(part: Part) -> Text {
+  "The {part.name} offers to trade parts. To accept, type `swap`."
+}
+
 pub fn introduction(part: Part) -> Str {
   match part {
     :drone => """

@@ -503,6 +503,64 @@ test "parts can be changed once a night has ended, and in a later one" with scen
   })
 }
 
+// Has a player type `swap`, and checks that it's a new offer and nothing more.
+fn expect_offer(from: Str, part: voice.Part, to: Str) {
+  _ = receive(from) + receive(to)
+  expect send(from, "swap\n")
+    == "You have offered to trade parts with the {part.other().name}.\r\n\r\n"
+  expect receive(to) == "The {part.name} offers to trade parts. To accept, type `swap`.\r\n\r\n"
+}
+
+test "an offer is told once, costs no breath, and leaves a waiting choice" with scenarios {
+  with_server(() => {
+    _ = meet(each("", "birch"))
+    _ = send("ann", "mid\n")
+    expect_offer("ann", :drone, "bo")
+    expect send("ann", "swap\nswap\n").count("You have offered") == 2
+    expect receive("bo") == ""
+
+    for_bo = send("bo", "8\n")
+    expect for_bo.contains("The ewe bleats") and for_bo.contains("Breath 2")
+    expect_own_drawings(receive("ann"), for_bo)
+  })
+}
+
+test "an offer lapses when the next night begins, or when either player leaves" with scenarios {
+  with_server(() => {
+    _ = meet("birch")
+    _ = both("dawn", "dawn")
+    expect_offer("ann", :drone, "bo")
+    way = each("again", "next", "wander")
+    _ = both(way, way)
+    _ = both("dawn", "dawn")
+    expect_offer("bo", :overtone, "ann")
+
+    (leaver, part) = each(("bo", "overtone"), ("ann", "drone"))
+    if each(false, true) { close(leaver) } else { _ = send(leaver, "leave\n") }
+    _ = send(leaver, "{part} birch\n")
+    expect_offer("ann", :drone, "bo")
+    (land, herd) = both("again", "again")
+    expect_own_drawings(land, herd)
+  })
+}
+
+test "with no part or no partner, `swap` is answered as `look` is, and makes no offer"
+    with scenarios {
+  with_server(() => {
+    _ = receive("ann")
+    lost = send("ann", "swap\n")
+    expect lost.contains("Type `drone` or `overtone`") and lost == send("ann", "look\n")
+
+    word = each("fir", "")
+    _ = send("ann", "drone {word}\n")
+    alone = send("ann", "swap\n")
+    expect alone.contains("Half a voice calls nothing") and alone == send("ann", "look\n")
+
+    expect not send("bo", "overtone {word}\n").contains("offer")
+    expect_offer("bo", :overtone, "ann")
+  })
+}
+
 test "when a stranger leaves, their partner can find another" with scenarios {
   with_server(() => {
     _ = meet("")

@@ -64,6 +64,7 @@ pub fn handle_connection(edit connection: listener.Connection) {
       some(:play(move)) => with_valley_ready(edit connection, id, ready => {
         shared_state.change(Shared, (state, tx) => state.play(edit tx, id, move, ready))
       })
+      some(:swap) => shared_state.change(Shared, (state, tx) => state.swap(edit tx, id))
       some(:look) => shared_state.change(Shared, (state, tx) => state.look(edit tx, id))
       some(:leave) => shared_state.change(Shared, (state, tx) => state.leave(edit tx, id))
       some(:help) => tell(id, guide.help())
