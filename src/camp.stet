@@ -124,6 +124,24 @@ pub fn Camp.play(edit self, part: Part, move: Move, ready: Wild?) -> Outcome {
 // Returns false if this player had asked already.
 pub fn Camp.ask_to_trade(edit self, part: Part) -> Bool { @askers.add(part) }
 
+pub fn Camp.is_trade_agreed(self) -> Bool { @askers.has(:drone) and @askers.has(:overtone) }
+
+// Makes an agreed trade, and returns whether it did. That waits for the ending, since each player
+// would otherwise see the other's drawing.
+pub fn Camp.trade_if_due(edit self) -> Bool {
+  if not @is_trade_agreed() or not @pair.tonight.is_over() { return false }
+
+  below: PlayerId = @singers.get(:drone) else panic("an asker is seated")
+  above: PlayerId = @singers.get(:overtone) else panic("an asker is seated")
+  @singers[:drone] = above
+  @singers[:overtone] = below
+  @witnesses[above] = :drone
+  @witnesses[below] = :overtone
+  @askers.clear()
+  @pair.forget_choice()
+  true
+}
+
 // Keeps a camp from growing while one player holds it and others come and go.
 pub fn Camp.forget_witnesses(edit self, is_connected: fn(PlayerId) -> Bool) {
   claim every id, part in old @witnesses {

@@ -210,7 +210,8 @@ pub fn Camps.play(edit self, edit tx: Tx, id: PlayerId, move: Move, ready: Wild?
   seat = @seat_in_duet(edit tx, id) else return
   outcome = @camps.at_to_edit(seat.camp).play(seat.part, move, ready)
   @announce(edit tx, seat, outcome)
-  if outcome is :finished { @strike_camp(edit tx, seat.camp) }
+  if outcome is :finished { return @strike_camp(edit tx, seat.camp) }
+  @trade_if_due(edit tx, seat.camp)
 }
 
 fn Camps.announce(edit self, edit tx: Tx, mover: Seat, outcome: Outcome) {
@@ -238,8 +239,28 @@ pub fn Camps.swap(edit self, edit tx: Tx, id: PlayerId) {
   is_news = camp.ask_to_trade(seat.part)
   partner: PlayerId = camp.singers.get(seat.part.other()) else panic("a duet has both singers")
 
-  @tell(edit tx, id, guide.offer_made(seat.part.other()))
-  if is_news { @tell(edit tx, partner, guide.offer_from(seat.part)) }
+  (for_asker, for_partner) = if camp.is_trade_agreed() {
+    agreed = guide.trade_agreed(is_ending: camp.pair.tonight.is_over())
+    (agreed, agreed)
+  } else {
+    (guide.offer_made(seat.part.other()), guide.offer_from(seat.part))
+  }
+
+  @tell(edit tx, id, for_asker)
+  if is_news { @tell(edit tx, partner, for_partner) }
+  @trade_if_due(edit tx, seat.camp)
+}
+
+fn Camps.trade_if_due(edit self, edit tx: Tx, camp_id: CampId) {
+  if not @camps.at_to_edit(camp_id).trade_if_due() { return }
+
+  for part in Part.all {
+    singer: PlayerId = @camps.at(camp_id).singers.get(part) else panic("a trade fills both seats")
+    @players.at_to_edit(singer).seat = Seat { camp: camp_id, part }
+    @tell(edit tx, singer, guide.traded)
+    @tell(edit tx, singer, guide.introduction(part))
+    @show_screen(edit tx, camp_id, part, :look)
+  }
 }
 
 pub fn Camps.leave(edit self, edit tx: Tx, id: PlayerId) {

@@ -45,6 +45,17 @@ pub fn offer_from(part: Part) -> Text {
   "The {part.name} offers to trade parts. To accept, type `swap`."
 }
 
+pub fn trade_agreed(is_ending: Bool) -> Text {
+  if is_ending { return "You have agreed to trade parts." }
+
+  """
+    You have agreed to trade parts. The trade comes when this night ends, unless
+    one of you leaves first. To end the night now, both of you choose `dawn`.
+    """
+}
+
+pub const traded = "You have traded parts. If you had chosen a way on, choose it afresh."
+
 pub fn introduction(part: Part) -> Str {
   match part {
     :drone => """
@@ -114,5 +125,11 @@ fn pitch_table() -> Text {
 
 test "the guide fits a terminal of 80 columns" {
   text: Text = each(welcome, help(), bad_mark, introduction(:drone), introduction(:overtone))
+  expect text.lines().all(line => line.size <= 80)
+}
+
+test "so do the notices of a trade" {
+  part = each(Part.all)
+  text: Text = each(offer_made(part), offer_from(part), trade_agreed(each(false, true)), traded)
   expect text.lines().all(line => line.size <= 80)
 }
