@@ -25,6 +25,14 @@ If a friend drops out, they can come back by the same word while their partner s
 can't be taken, even from a dead connection. So if their network fails without closing it, they have
 to wait some minutes, until TCP gives up on it.
 
+### Trading parts
+Type `swap` to offer your partner a trade of parts, and they accept by typing `swap` too. Friends and
+strangers both can, as often as they like. You keep your word, your valley and your count.
+
+At an ending you trade at once. If you agree during a night, you trade when it ends, so that neither
+sees the other's drawing early. To end it sooner, both choose `dawn`. An offer lapses when the next
+night begins. If either of you leaves, an offer or a trade that's still to come is off.
+
 ### Wild valleys
 A wild valley is made for the night. It has a depth from 1 to 6, and takes after the old valley of
 that number, with new land, stones, animals and pitches.

@@ -91,6 +91,7 @@ pub fn help() -> Text {
     Either        dawn               end this night, if you both choose it
                   next, again        after an ending, go on or try once more
                   wander             after an ending, find a new wild valley
+                  swap               offer to trade parts, or accept an offer
                   look               see your drawing again
                   plain, color       turn the colors off or on
                   leave, quit        give up your part, or disconnect
@@ -103,6 +104,9 @@ pub fn help() -> Text {
 
     You can change your choice until your partner has made theirs. If you differ
     at an ending, `again` beats `wander`, and `wander` beats `next`.
+
+    If you both type `swap`, you trade parts: at once at an ending, or else when the
+    night ends. An offer lapses when the next night begins, or if one of you leaves.
 
     A wild valley is made for the night, and takes after the old valley of its
     depth. `next` goes on from it to a deeper wild one. Its ending shows its mark,

@@ -37,6 +37,7 @@ test "a visitor is welcomed, and help shows the pitches that the voice can sing"
     expect receive("ann").contains("Type `drone` or `overtone`")
     expect send("ann", "help\r\n").contains("mid  150 Hz   900  1200  1350  1500  1800")
     expect send("ann", "help\n").contains(each("wander", "drone WORD 4 wild", "drone WORD MARK"))
+    expect send("ann", "help\n").contains("swap               offer to trade parts")
     expect write_bytes("ann", "quit\n", 1s).is_closed()
   })
 }

@@ -97,6 +97,7 @@ fn closing_words(pair: Duet) -> Text {
     lines.push("begin with `drone WORD {mark}` or `overtone WORD {mark}`.")
   }
 
+  lines.push("To trade parts, both of you type `swap`.")
   lines.push(ways_on)
   lines.join("\n")
 }

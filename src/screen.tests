@@ -16,6 +16,12 @@ test "the ending says how the night went" {
   expect text_of(report(pair, each(Part.all), outcome)).contains("0 of 2 came home, in 0 breaths.")
 }
 
+test "the ending of an old valley or a wild one tells of `swap`" {
+  var pair = each(Duet(1), Duet.beginning_in(Wild(:fresh(1), 0)))
+  for part in Part.all { _ = pair.play(part, :dawn) }
+  expect text_of(look(pair, each(Part.all))).contains("`swap`")
+}
+
 test "a partner's choice doesn't show" (part: Part, move: Move, number: valleys.Number) {
   var pair = Duet(number)
   before = look(pair, part.other())
