@@ -1,6 +1,6 @@
 import ./drawing { Paper }
 
-type Action = join(Part, by_word: Bool, wish: Wish) | play(Move) | leave | reconnect
+type Action = join(Part, by_word: Bool, wish: Wish) | play(Move) | swap | leave | reconnect
 
 type Who = Int where 0 <= it < 5
 
@@ -22,6 +22,7 @@ fn Camps.act(edit self, edit id: PlayerId, action: Action) {
     :play(move) => @play(edit tx, id, move) catch wild.Unmade { request } {
       @play(edit tx, id, move, Wild(request, lot: id))
     }
+    :swap => @swap(edit tx, id)
     :leave => @leave(edit tx, id)
     :reconnect => {
       @disconnect(edit tx, id)
@@ -69,7 +70,16 @@ test "whatever players do, their seats stay in order, and nothing is left behind
 
 // With three players and one word, seats change hands often.
 type Guest = Int where 0 <= it < 3
-type Visit = sit(Part) | leave | reconnect | look | both_sing(stone: Bool) | both_end(is_dawn: Bool)
+
+type Visit =
+  | sit(Part)
+  | leave
+  | reconnect
+  | look
+  | swap
+  | all_swap
+  | both_sing(stone: Bool)
+  | both_end(is_dawn: Bool)
 
 fn Camps.act_out(edit self, edit ids: List<PlayerId>, who: Guest, visit: Visit, wish: Wish) {
   var tx = Tx.for_test()
@@ -81,6 +91,8 @@ fn Camps.act_out(edit self, edit ids: List<PlayerId>, who: Guest, visit: Visit, 
       ids[who] = @connect(edit tx)
     }
     :look => @look(edit tx, ids[who])
+    :swap => @swap(edit tx, ids[who])
+    :all_swap => for id in ids { @swap(edit tx, id) }
     :both_sing(stone) => for id in ids {
       @play(edit tx, id, :hum(:low, if stone { '1' } else { none }))
       @play(edit tx, id, :shape(:tenth))
@@ -116,6 +128,50 @@ test "however seats change hands, nobody is sent both drawings of a night before
   }
 }
 
+fn Camps.part_of(self, id: PlayerId) -> Part? { @players.at(id).seat?.part }
+
+fn Camps.birch(self) -> duet.Duet? { @camps.get(:friends("birch"))?.pair }
+
+// A trade can come between two players' `swap`s, so these are followed one at a time.
+fn with_single_swaps(visits: [(Guest, Visit)]) -> List<(Guest, Visit)> {
+  all_swaps: List<(Guest, Visit)> = [(0, :swap), (1, :swap), (2, :swap)]
+  visits.flat_map(step => if step.1 is :all_swap { all_swaps } else { [step] })
+}
+
+// This keeps its own list of who has asked, by the ticket's words.
+test "parts change just when both have asked and the night is over, and asking changes no valley" (
+  wish: Wish,
+  visits: [(Guest, Visit)],
+) {
+  var state = Camps {}, tx = Tx.for_test(), asked = Set<PlayerId>()
+  var ids = List.filled_by(3, _ => state.connect(edit tx))
+  opening: List<(Guest, Visit)> = [(0, :sit(:drone)), (1, :sit(:overtone))]
+  for (who, visit) in opening + with_single_swaps(visits) {
+    parts = ids.map(id => state.part_of(id))
+    seated = ids.filter(id => state.is_seated(id))
+    before = state.birch()
+    state.act_out(edit ids, who, visit, wish)
+    state.expect_in_order()
+    for id in ids { _ = state.take_outbox(id) }
+
+    after = state.birch()
+    is_ending = after?.tonight.is_over() == true
+    has_night_fallen = before?.tonight.is_over() == true and not is_ending
+    if visit is :swap and seated.has(ids[who]) { asked.add(ids[who]) }
+    if has_night_fallen or seated.size < 2 or ids.count(id => state.is_seated(id)) < 2 {
+      asked.clear()
+    }
+
+    is_due = is_ending and asked.size == 2
+    for i, id in ids {
+      if parts[i] is some(was) and state.part_of(id) is some(now) { expect (now != was) == is_due }
+    }
+
+    if is_due { asked.clear() }
+    if visit is :swap { expect after == before }
+  }
+}
+
 test "however many moves one player tries, their partner is sent nothing" (
   part: Part,
   moves: [Move],
@@ -132,7 +188,7 @@ test "however many moves one player tries, their partner is sent nothing" (
 }
 
 // What a player can do without making a choice of their own.
-type Probe = look | wrong_move | join_again | leave_and_return
+type Probe = look | wrong_move | join_again | swap | leave_and_return
 
 fn sent_while_probing(part: Part, probes: [Probe], partner_moves: [Move]) -> List<Block> {
   var state = Camps {}, tx = Tx.for_test(), sent = List<Block>()
@@ -146,6 +202,7 @@ fn sent_while_probing(part: Part, probes: [Probe], partner_moves: [Move]) -> Lis
       :look => state.look(edit tx, player)
       :wrong_move => state.play(edit tx, player, :go(:next))
       :join_again => state.join(edit tx, player, part, "birch", :tame(1))
+      :swap => state.swap(edit tx, player)
       :leave_and_return => {
         state.leave(edit tx, player)
         state.join(edit tx, player, part, "birch", :tame(1))

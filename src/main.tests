@@ -458,6 +458,17 @@ test "a partner who keeps leaving and coming back can't get a player disconnecte
   })
 }
 
+test "nor can a partner who keeps offering to trade" with scenarios {
+  with_server(() => {
+    _ = meet("birch")
+    _ = send("bo", each("swap\n", "swap\nleave\novertone birch\n").repeat(200))
+    expect not receive("ann").contains("too far behind")
+
+    _ = send("bo", "overtone birch\n")
+    expect both("mid", "8").0.contains("Breath 2")
+  })
+}
+
 test "a player who stops reading is disconnected after a minute, which frees their part"
     with scenarios {
   with_server(() => {
@@ -814,6 +825,40 @@ test "friends who arrive at once with marks get one valley, whose mark they both
 
     _ = send("ann", "dawn\n")
     expect mark_in(send(winner, "dawn\n")) == mark
+  })
+}
+
+test "two `swap`s that arrive at once make exactly one trade" with scenarios {
+  with_server(() => {
+    _ = meet("")
+    _ = both("dawn", "dawn")
+    seen = race([("ann", "swap"), ("bo", "swap")])
+    expect seen.count(text => text.contains("offers to trade")) == 1
+    expect_traded(seen[1], seen[0])
+  })
+}
+
+test "a `swap` that races the next night either trades before it, or is a new offer"
+    with scenarios {
+  with_server(() => {
+    _ = meet("birch 2")
+    _ = both("dawn", "dawn")
+    _ = send("ann", "swap\n")
+    _ = send("bo", "wander\n")
+    seen = race([("ann", "wander"), ("bo", "swap")])
+    has_traded = seen[1].contains("You have traded")
+    expect seen[0].contains("The overtone offers") != has_traded
+    for shown in seen {
+      expect shown.contains("a wild valley of depth 2") != has_traded
+    }
+
+    if has_traded {
+      expect seen[0].ends_with("Waiting for the drone.\r\n\r\n")
+      land = send("bo", "wander\n")
+      expect_own_drawings(land, receive("ann"))
+    } else {
+      expect_own_drawings(seen[0], seen[1])
+    }
   })
 }
 

@@ -1,5 +1,5 @@
-// Has many pairs clear the first valley at once, and then all ask for the deepest wild valleys,
-// on the built server and real sockets.
+// Has many pairs clear the first valley at once, trade parts, and then all ask for the deepest wild
+// valleys, on the built server and real sockets.
 //
 // This runs in an empty folder, with the program's path in PROGRAM and a free port in PORT.
 import exec
@@ -68,6 +68,7 @@ fn main() {
     )
   }
 
+  round(pairs, _ => ("swap", "swap"), "You have traded parts")
   round(pairs, _ => ("wander", "wander"), "a wild valley of depth 1")
   round(pairs, _ => ("leave", "leave"), "`help` has more")
   round(pairs, i => ("drone deep{i} wild", "overtone deep{i} 6"), "a wild valley of depth 6")
