@@ -101,6 +101,13 @@ ends, and that it doesn't end too soon is only tested.
    and spelling a mark are only tested, and so is that a later build gives the same valleys.
 8. **A mark waits for the ending.** Until a night ends, no screen depends on its mark, beyond the
    parts of the valley that rule 3 allows. No code but a screen's spells a mark out.
+9. **A trade takes both.** A camp moves a singer to the other part only at an ending, and only if both
+   have asked. Only a connection's own `swap` asks, for the seat that it's recorded in. What was asked
+   is forgotten on a trade, when the next night begins, and when a seat is left. That each player's
+   recorded seat follows a trade, that a trade comes as soon as it's due, and what the two are told,
+   are only tested.
+10. **A trade disturbs nothing.** Neither `swap` nor a trade changes any camp's night, with its animals
+    and breaths, or its count for the way home. A trade keeps the valley, and forgets a waiting choice.
 
 ## What's only tested
 - No mistake short of a loss stops a valley from being cleared. A script visits every position of
@@ -119,9 +126,11 @@ ends, and that it doesn't end too soon is only tested.
 - Nothing that others do can fill a player's outbox. The timeouts, and lines that arrive in pieces.
 - Pairing, leaving and coming back, also by players who act at once, and 100 pairs on real sockets.
   That includes choices that change while a wild valley is being made.
-  Generated players who trade seats are never sent both drawings of a night before its ending.
+  It includes `swap`s that race each other or the next night. Generated players who trade parts, or
+  leave and take other seats, are never sent both drawings of a night before its ending.
 
 ## What's checked as it runs
 - A wild valley is used only after its old song has been sung through, and has brought every animal
   home. If 10,000 drafts for a mark were all to fail, it would get a spare that the build has checked.
 - A screen is shown only to a seat that's filled, and no player is given both seats of a camp.
+- A trade is offered or made only while both seats are filled.

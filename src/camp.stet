@@ -26,6 +26,23 @@ pub type Camp {
   // Once two have met, nobody's wish counts again.
   claim if @singers.has(:drone) and @singers.has(:overtone) { @wish is none }
   claim every method { old @wish is not none or @wish is none }
+  // A singer comes to have the other part only at an ending, and only if both have asked.
+  claim every method {
+    every part: Part {
+      if (old @singers).get(part) is some(id) and @singers.get(part.other()) == id {
+        (old @askers).has(:drone) and (old @askers).has(:overtone) and old @pair.tonight.is_over()
+      }
+    }
+  }
+  // Nobody is taken to have asked who didn't, and nobody inherits what another player asked for.
+  claim every method except [ask_to_trade] {
+    every part: Part {
+      if @askers.has(part) { (old @askers).has(part) and @singers == old @singers }
+    }
+  }
+  claim every part: Part {
+    if @askers.has(part) { @singers.has(:drone) and @singers.has(:overtone) }
+  }
 
 // Nobody sees this duet, which is replaced when two players meet.
 pub fn Camp.new() -> Camp { Camp { pair: Duet(1) } }
@@ -112,6 +129,13 @@ pub fn Camp.play(edit self, part: Part, move: Move, ready: Wild?) -> Outcome {
   claim Duet.play.calls.size == 1
   claim if succeeds { Duet.play returned result }
 
+  // An offer stands until the next night begins.
+  claim if succeeds and result is :night_fell(_) {
+    @askers.is_empty()
+  } else {
+    @askers == old @askers
+  }
+
   outcome = @pair.play(part, move, ready)
   if outcome is :night_fell(_) {
     @witnesses.retain((id, theirs) => @singers.get(theirs) == id)
@@ -122,13 +146,35 @@ pub fn Camp.play(edit self, part: Part, move: Move, ready: Wild?) -> Outcome {
 }
 
 // Returns false if this player had asked already.
-pub fn Camp.ask_to_trade(edit self, part: Part) -> Bool { @askers.add(part) }
+pub fn Camp.ask_to_trade(edit self, part: Part) -> Bool {
+  require @singers.has(:drone) and @singers.has(:overtone)
+
+  claim result == not (old @askers).has(part)
+  claim @askers.has(part) and @askers.has(part.other()) == (old @askers).has(part.other())
+  claim identical(@pair, old @pair) and identical(@singers, old @singers)
+
+  @askers.add(part)
+}
 
 pub fn Camp.is_trade_agreed(self) -> Bool { @askers.has(:drone) and @askers.has(:overtone) }
 
 // Makes an agreed trade, and returns whether it did. That waits for the ending, since each player
 // would otherwise see the other's drawing.
 pub fn Camp.trade_if_due(edit self) -> Bool {
+  claim result
+    == ((old @askers).has(:drone) and (old @askers).has(:overtone) and old @pair.tonight.is_over())
+  claim if result {
+    @askers.is_empty() and every part: Part {
+      @singers.get(part) == (old @singers).get(part.other()) and not @pair.has_chosen(part)
+    }
+  } else {
+    identical(self, old self)
+  }
+
+  // A trade moves no animal, and changes no count.
+  claim @pair.tonight == old @pair.tonight and @pair.tally == old @pair.tally
+  claim @pair.valley == old @pair.valley and @pair.in_wild == old @pair.in_wild
+
   if not @is_trade_agreed() or not @pair.tonight.is_over() { return false }
 
   below: PlayerId = @singers.get(:drone) else panic("an asker is seated")

@@ -233,7 +233,24 @@ fn Camps.announce(edit self, edit tx: Tx, mover: Seat, outcome: Outcome) {
   }
 }
 
+// Whether every camp is in the same night as before, down to each animal, with the same count.
+spec fn Camps.has_nights_of(self, before: Camps) -> Bool {
+  every camp_id: CampId {
+    @camps.get(camp_id)?.pair.tonight == before.camps.get(camp_id)?.pair.tonight
+      and @camps.get(camp_id)?.pair.tally == before.camps.get(camp_id)?.pair.tally
+  }
+}
+
 pub fn Camps.swap(edit self, edit tx: Tx, id: PlayerId) {
+  // A player asks only for themselves.
+  claim before Camp.ask_to_trade(asked_in, part) {
+    (old @players).get(id)?.seat is some(own)
+      and own.part == part
+      and (old @camps).get(own.camp) == asked_in
+  }
+
+  claim @has_nights_of(old self)
+
   seat = @seat_in_duet(edit tx, id) else return
   edit camp = @camps.at_to_edit(seat.camp)
   is_news = camp.ask_to_trade(seat.part)
@@ -252,6 +269,8 @@ pub fn Camps.swap(edit self, edit tx: Tx, id: PlayerId) {
 }
 
 fn Camps.trade_if_due(edit self, edit tx: Tx, camp_id: CampId) {
+  claim @has_nights_of(old self)
+
   if not @camps.at_to_edit(camp_id).trade_if_due() { return }
 
   for part in Part.all {

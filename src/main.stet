@@ -6,6 +6,7 @@ import cli
 import net
 import tasks
 import server/listener
+import ./camp
 import ./camps { Shared }
 import ./clearing
 import ./drawing
@@ -19,6 +20,9 @@ claim never uses camps.Camps.show except [camps.Camps.show_screen, camps.Camps.t
 
 // So does a mark, and secrecy.stet proves that no screen depends on one before the ending.
 claim never uses marks.Mark.spelled except [camps.Camps.show_screen]
+
+// Only a player's own `swap` asks for a trade.
+claim never uses camp.Camp.ask_to_trade except [camps.Camps.swap]
 
 data Options is cli.Cli {
   listen: net.Address,  // where players connect

@@ -30,9 +30,10 @@ fn disconnect(id: PlayerId) {
 }
 
 pub fn handle_connection(edit connection: listener.Connection) {
-  // A connection reads only its own player's outbox, and makes only that player's moves.
+  // A connection reads only its own player's outbox, and makes only that player's moves and offers.
   claim before camps.Camps.take_outbox(_, player) { last camps.Camps.connect returned player }
   claim before camps.Camps.play(_, _, player, _, _) { last camps.Camps.connect returned player }
+  claim before camps.Camps.swap(_, _, player) { last camps.Camps.connect returned player }
 
   visitor = Visitor { id: shared_state.change(Shared, (state, tx) => state.connect(edit tx)) }
   var has_color = true, is_line_too_long = false
