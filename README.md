@@ -51,13 +51,20 @@ The singing is modeled on the *sygyt* style of *khöömei*, in which melodies ke
 9th, 10th and 12th harmonics. The valleys, and animals that each have a pitch, are invented.
 
 ## What's proved
-The numbers are those of the rules in NOTES.md. The proofs cover calls that return, so they don't
-rule out a panic, which would end one connection and undo its change. Several hold until a night
-ends, and that it doesn't end too soon is only tested.
+The numbers are those of the rules in NOTES.md. A *night* is one try at a valley. A *screen* is what
+you're shown on arriving, on `look` or after a move. Any other message is a *notice*.
+
+Several rules rest on these things, which are only tested:
+- Reading what you type as the right command, and writing what you're sent to the socket.
+- Keeping track of your game and your part as you join, leave, come back and trade. It's proved that
+  your moves and offers count for the part that you're recorded in, but not that the record is right.
+- What notices say, and who gets them.
+- That a night doesn't end too soon.
+
+Nor do the proofs rule out a panic, which would end one connection and undo its change.
 
 1. **True harmonics.** An overtone's pitch is a whole multiple of its drone's, and there's none
-   unless both a drone and a harmonic were chosen. Reading the typed note, and putting it into
-   words, are only tested.
+   unless both a drone and a harmonic were chosen. Putting it into words is only tested.
 2. **It takes both players.**
    - One player's choice changes nothing in the valley until the other has chosen too.
    - A breath is exactly the two latest choices: the drone's note, from the drone's stone, under the
@@ -67,47 +74,43 @@ ends, and that it doesn't end too soon is only tested.
    - A called animal follows the nearer singer, or the herder in a tie. It takes two paces, each
      toward that singer and none into a cliff, and stops sooner only on ice, at home, or when no
      pace is left. Which way it goes around a cliff that bars a diagonal is only tested.
-3. **Neither sees the other's drawing.**
-   - Until a night ends, the overtone's drawing depends on the herd alone. The drone's depends only
-     on the land, the two singers, and the marks that animals have made by being on the ice.
-     That the drawings are true pictures is only tested, apart from rule 6.
-   - The rest of a screen, and whether a move is refused, depend besides only on the player's own
-     move and on what both may know: the valley's number, the counts of breaths and animals, the
-     sounds, whether the herder walked, and whether dawn was wanted. Of a wild valley, that's also
-     its name, opening line and echo, and whether a mark chose it. Of an animal that answers,
-     that's its kind, its fate, whom it followed, whether it moved, and one of eight directions and
-     three distances, or that it's at your side. That these words are true of the night is only
-     tested. A screen can't look up a valley's map, though nothing checks that the valley's opening
-     words give none of it away.
-   - Each screen is put in the outbox of the player who has its part, and no other, also on `look`
-     and on coming back. No other code asks for a drawing, and a connection takes only its own
-     outbox. Writing that to the socket is only tested. So is every notice that isn't a screen, such
-     as those about joining and leaving, both here and in rule 4.
-   - Until a night ends, a camp won't give one part to a connection that it remembers in the other.
-     That it remembers everyone who's still connected is only tested. Someone who connects again
-     counts as a new player, and a camp that everyone has left remembers nobody.
-4. **Choices are secret.** Until a night ends, no screen or refusal depends on a waiting choice.
-   Announcing a held or refused move changes no other player's outbox. A breath goes to both, in the
-   same words, unless one is being cut off for not reading. Nothing is proved about timing.
+3. **Neither sees the other's drawing** until the night ends.
+   - The overtone's drawing depends on the herd alone. The drone's depends only on the land, the
+     herder, the echo, and the cracks and holes in the ice.
+   - The rest of your screen adds only your own move, and what both of you may know:
+     - the valley's depth, name and opening line, and whether it echoes, is wild or was chosen by a mark
+     - the counts of breaths and animals, the sounds, whether the herder walked, whether dawn was
+       wanted, and which choice won at the last ending
+     - of an animal that answers, its kind, its fate, whom it followed, whether it moved, and roughly
+       where it is: at your side, or in one of eight directions at one of three distances.
+   - Each screen is queued for the player who has its part, and no other. Only screens have drawings.
+   - A connection that's remembered in one part of a night is refused the other. That everyone who's
+     still connected is remembered is only tested. Someone who connects again counts as a new player,
+     and a game that everyone has left remembers nobody.
+   - That the drawings and words are true of the night is only tested, apart from rule 6. Nothing
+     checks that a valley's opening words give none of its map away.
+4. **Choices are secret.** Until you've chosen a breath, no screen of yours depends on your partner's
+   choice for it. Telling them that their move is waiting, or is refused, sends you nothing. A breath
+   goes to both of you in the same words, unless one is being cut off for not reading. Nothing is
+   proved about timing.
 5. **Every old valley can be cleared** without a loss: the build plays a known song as two players'
    moves. For wild ones, this is checked as it runs.
-6. **The ice warns.** An animal is lost only if it was already on the ice when the breath began. Each
-   blueprint has a `*` on the spot of every animal on the ice, and the warning in its legend, even
-   where there's a hole or a singer too. The drone's screen has that blueprint after every breath
-   that doesn't end the night.
+6. **The ice warns.** An animal is lost only if it was already on the ice when the breath began. After
+   every breath that doesn't end the night, the drone's drawing has a `*` on the spot of each animal
+   on the ice, and a warning in its legend, even where there's a hole or a singer too.
 7. **A mark names one valley.** A wild valley is worked out from its mark alone, with no clock, file
-   or other chance. Friends who give a mark begin in its valley, and whoever comes back to a kept
-   night gets that night. `again` keeps the valley, and beats `wander`, which beats `next`. Reading
-   and spelling a mark are only tested, and so is that a later build gives the same valleys.
-8. **A mark waits for the ending.** Until a night ends, no screen depends on its mark, beyond the
-   parts of the valley that rule 3 allows. No code but a screen's spells a mark out.
-9. **A trade takes both.** A camp moves a singer to the other part only at an ending, and only if both
-   have asked. Only a connection's own `swap` asks, for the seat that it's recorded in. What was asked
-   is forgotten on a trade, when the next night begins, and when a seat is left. That each player's
-   recorded seat follows a trade, that a trade comes as soon as it's due, and what the two are told,
-   are only tested.
-10. **A trade disturbs nothing.** Neither `swap` nor a trade changes any camp's night, with its animals
-    and breaths, or its count for the way home. A trade keeps the valley, and forgets a waiting choice.
+   or other chance. A game that's given a mark begins in its valley, and what a returning friend asks
+   for can't change the night. `again` keeps the valley, and beats `wander`, which beats `next`.
+   It's only tested that the mark you type reaches your game, that an ending shows the right mark,
+   that a night is kept as it was when a friend leaves, and that a later build gives the same valleys.
+8. **A mark waits for the ending.** Until a night ends, a screen tells no more of its mark than what
+   rule 3 lets you see of the valley. No notice spells out a valley's mark.
+9. **A trade takes both.** A trade is made only at an ending, and only if both players have asked.
+   Nobody can ask for another. What was asked is forgotten on a trade, when the next night begins, and
+   when a part is given up. It's only tested that nothing but typing `swap` counts as asking, and that
+   a trade comes as soon as it's due.
+10. **A trade disturbs nothing.** Neither `swap` nor a trade changes anyone's night, with its animals
+    and breaths, or their count for the way home. A trade keeps the valley, and forgets a waiting choice.
 
 ## What's only tested
 - No mistake short of a loss stops a valley from being cleared. A script visits every position of
@@ -121,16 +124,16 @@ ends, and that it doesn't end too soon is only tested.
 - 6,000 marks give different maps, each within half a second, and the same valleys as they always have.
 - What each connection is really sent, in every breath of each valley's song, with a `look` and a
   return at each. Nothing that a player types reaches their partner as words.
-- The blueprint has each singer and each crack on its own spot and no other. Every animal that's
-  still out can be found on the blue and at the ending, even in a crowd.
-- Nothing that others do can fill a player's outbox. The timeouts, and lines that arrive in pieces.
+- The drone's drawing has each singer and each crack on its own spot and no other. Every animal that's
+  still out can be found on the overtone's drawing and at the ending, even in a crowd.
+- Others can't get a player cut off by flooding them. The timeouts, and lines that arrive in pieces.
 - Pairing, leaving and coming back, also by players who act at once, and 100 pairs on real sockets.
   That includes choices that change while a wild valley is being made.
   It includes `swap`s that race each other or the next night. Generated players who trade parts, or
-  leave and take other seats, are never sent both drawings of a night before its ending.
+  leave and take other parts, are never sent both drawings of a night before its ending.
 
 ## What's checked as it runs
 - A wild valley is used only after its old song has been sung through, and has brought every animal
   home. If 10,000 drafts for a mark were all to fail, it would get a spare that the build has checked.
-- A screen is shown only to a seat that's filled, and no player is given both seats of a camp.
-- A trade is offered or made only while both seats are filled.
+- A screen is shown only for a part that's filled, and no player is given both parts of a game.
+- A trade is offered or made only while both parts are filled.
