@@ -13,6 +13,7 @@ import struct
 import subprocess
 import sys
 from concurrent.futures import ThreadPoolExecutor
+from threading import Timer
 from time import monotonic, sleep
 
 LIMIT = 180  # seconds, like every time here
@@ -30,17 +31,20 @@ class Player:
     def type(self, line):
         self.socket.sendall(f"{line}\n".encode())
 
-    def read_until(self, wanted, deadline=None):
-        """Returns all that came before `wanted`."""
-        deadline = deadline or monotonic() + 10
+    def is_told(self, wanted, deadline):
         while wanted.encode() not in self.unread:
             self.socket.settimeout(max(deadline - monotonic(), 0.001))
             try:
                 more = self.socket.recv(1 << 16)
             except socket.timeout:
-                raise AssertionError(f"wasn't told in time: {wanted}") from None
+                return False
             assert more, f"was disconnected before: {wanted}"
             self.unread += more
+        return True
+
+    def read_until(self, wanted, deadline=None):
+        """Returns all that came before `wanted`."""
+        assert self.is_told(wanted, deadline or monotonic() + 10), f"wasn't told in time: {wanted}"
         before, _, self.unread = self.unread.partition(wanted.encode())
         return before.decode()
 
@@ -97,6 +101,25 @@ def waiting_stranger_dies(port, _word):
     return monotonic() - died
 
 
+def dies_and_is_sent_more(port, word, quiet_before, sent_at):
+    """The drone dies after a silence, and is sent a notice at `sent_at`, and a breath soon after."""
+    drone, overtone = meet(port, word)
+    choose(drone, "mid")
+    sleep(quiet_before)
+    died = drone.lose_network()
+    for line, pause in ("swap", sent_at), ("8", 5):
+        if overtone.is_told("The drone has left.", min(monotonic() + pause, died + LIMIT)):
+            break
+        overtone.type(line)
+    overtone.read_until("The drone has left.", died + LIMIT)
+    took = monotonic() - died
+
+    friend = Player(port)
+    friend.type(f"drone {word}")
+    friend.read_until("Your drone:")
+    return took
+
+
 def expect_both_stayed(drone, overtone):
     """Each hears the ewe answer, and they then sing another breath."""
     for player in drone, overtone:
@@ -118,6 +141,20 @@ def long_thought_then_outage(port, word):
     expect_both_stayed(drone, overtone)
 
 
+def outage(port, word, quiet_before, sent_at):
+    """A breath is sent at `sent_at`, which counts from the outage's start and may be after it."""
+    drone, overtone = meet(port, word)
+    choose(overtone, "8")
+    sleep(quiet_before)
+    overtone.lose_network()
+    ending = Timer(OUTAGE, overtone.regain_network)
+    ending.start()
+    sleep(sent_at)
+    drone.type("mid")
+    ending.join()
+    expect_both_stayed(drone, overtone)
+
+
 # Each is a function, and what it takes after the port and a word. They all run at once.
 CASES = [
     (friend_dies, 0),
@@ -125,6 +162,8 @@ CASES = [
     (friend_dies, None),
     (waiting_stranger_dies,),
     (long_thought_then_outage,),
+    *((dies_and_is_sent_more, quiet, sent) for quiet in (0, 13) for sent in range(0, LIMIT, 3)),
+    *((outage, quiet, sent) for quiet in range(0, 130, 9) for sent in (0, 4, 15, 29, 150)),
 ]
 
 

@@ -1,4 +1,5 @@
 // These tests run the real main on a simulated network and clock.
+import sockets
 import tasks
 import server/scenarios { checkpoint, close, kill, send_sigterm, start, wait, write_bytes }
 import ./guide
@@ -478,6 +479,39 @@ test "a player who stops reading is disconnected after a minute, which frees the
     expect send("cy", "drone birch\n").contains("already singing the drone")
     wait(20s)
     expect send("cy", "drone birch\n").contains("You listen for your friend")
+  })
+}
+
+// Returns what a new connection's socket is set to, by the time that it has been welcomed.
+fn options_for(connection: Str) -> Map<sockets.SocketOption, sockets.OptionValue> {
+  earlier = Sockets.set_option.calls.size
+  _ = receive(connection)
+  Map.of(Sockets.set_option.calls[earlier..], call => (call.args.what, call.args.value))
+}
+
+// The simulated network has no TCP timers, so this works out what Linux makes of each connection's.
+// slow/dead_networks.py tries them on real sockets.
+test "a connection is set to outlast a 30 s outage, and end within 3 minutes of a dead network"
+    with scenarios {
+  with_server(() => {
+    options = options_for("ann")
+    expect options_for("bo") == options
+    some(:time(idle)) = options.get(:keepalive_idle) else panic("no time before probing")
+    some(:time(interval)) = options.get(:keepalive_interval) else panic("no time between probes")
+    some(:number(probes)) = options.get(:keepalive_probes) else panic("no count of probes")
+    some(:time(timeout)) =
+      options.get(:user_timeout) else panic("no limit on waiting for an answer")
+
+    // A silent connection ends when a probe is due after the timeout. Anything that's sent just
+    // before that gets a whole timeout of its own. And a timer may be an eighth late.
+    expect idle > 0s and (max(idle + interval, timeout) + interval + timeout) * 9 / 8 <= 3m
+
+    // An outage may begin as a probe is due, and another has to follow it in time. The pause before
+    // data is sent again doubles each time, so the try after an outage may be as long again.
+    expect (idle + 30s + interval) * 9 / 8 < timeout and (30s * 2 + 1s) * 9 / 8 < timeout
+
+    // Other systems count the probes instead.
+    expect idle + interval * probes == timeout
   })
 }
 
