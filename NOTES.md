@@ -17,6 +17,7 @@
 8. I'm shown a valley's mark only at its ending, even if my partner typed it.
 9. My part never changes unless we've both asked for it.
 10. A trade moves no animal, and changes no count.
+11. If my partner's network dies, I'm told within three minutes, and their part is free.
 
 ## Other rules that a player would notice
 - Each valley has an ending. It comes when no animal is still astray, or when both players choose
@@ -52,7 +53,10 @@
   hyphen or at least eight digits. It's refused with an example.
 - If a friend leaves, the night is kept while the other stays, and anyone who has the word can take
   the empty part, whatever valley they ask for. A choice that was waiting is forgotten. A filled part
-  can't be taken, even from a dead connection.
+  can't be taken, even from a dead connection that hasn't been dropped yet.
+- A network that's out for over 30 seconds may be taken for dead, which is the same as disconnecting.
+  That usually comes about 75 seconds after it was last heard from, or up to twice that if it was
+  sent something meanwhile.
 - A player is a connection. Until a night ends, one that has had one part in it is refused the other.
 - `swap` from a player who has a partner offers to trade parts. Both are told, and the partner just
   once, with how to accept. It costs no breath, and leaves a waiting choice as it is. An unanswered

@@ -22,8 +22,9 @@ Each player connects with a line client, such as `nc 127.0.0.1 9000`. To begin:
 `drone birch 4` begins in the fourth valley.
 
 If a friend drops out, they can come back by the same word while their partner stays. A filled part
-can't be taken, even from a dead connection. So if their network fails without closing it, they have
-to wait some minutes, until TCP gives up on it.
+can't be taken. If their network dies without closing the connection, their partner is told within
+three minutes, and the part is then free. An outage of 30 seconds drops nobody, and nor does any
+amount of thinking.
 
 ### Trading parts
 Type `swap` to offer your partner a trade of parts, and they accept by typing `swap` too. Friends and
@@ -127,6 +128,9 @@ Nor do the proofs rule out a panic, which would end one connection and undo its 
 - The drone's drawing has each singer and each crack on its own spot and no other. Every animal that's
   still out can be found on the overtone's drawing and at the ending, even in a crowd.
 - Others can't get a player cut off by flooding them. The timeouts, and lines that arrive in pieces.
+- A dead network frees its part within three minutes, and an outage of 30 seconds drops nobody. This
+  rests on the system's TCP timers, and has been tried only on Linux. The gate checks how they're
+  set, and slow/dead_networks.py drops real sockets' packets. The server logs a timer that it can't set.
 - Pairing, leaving and coming back, also by players who act at once, and 100 pairs on real sockets.
   That includes choices that change while a wild valley is being made.
   It includes `swap`s that race each other or the next night. Generated players who trade parts, or

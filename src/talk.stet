@@ -2,6 +2,7 @@
 import cores
 import net
 import shared_state
+import sockets
 import tasks
 import server/listener
 import ./camp { PlayerId }
@@ -22,6 +23,29 @@ pub const options: listener.Options = listener.Options {
   memory_per_connection: 128 << 10,  // with a full outbox
 }
 
+// The system ends a connection that has acknowledged nothing for this long. It counts afresh when
+// data follows unanswered probes, so a dead network can last twice this, which has to be within
+// three minutes. It also has to be over twice a 30 s outage, since the pause between tries doubles.
+const network_timeout = 75s
+const probe_interval = 5s
+const probe_count = 11
+
+// A player's system answers the probes, however long the player thinks.
+const network_timers: List<(sockets.SocketOption, sockets.OptionValue)> = [
+  (:user_timeout, :time(network_timeout)),
+  (:keepalive_idle, :time(network_timeout - probe_interval * probe_count)),
+  (:keepalive_interval, :time(probe_interval)),
+  (:keepalive_probes, :number(probe_count)),
+]
+
+fn set_network_timers(socket: net.Conn) {
+  for (option, value) in network_timers {
+    if Sockets.set_option(socket, option, value) is :failed(error) {
+      Log.line("couldn't set {option}, so a dead network may hold a part for longer: {error}")
+    }
+  }
+}
+
 // However the connection ends, its Visitor is dropped, and that frees the player's seat.
 unique type Visitor { id: PlayerId } cleanup disconnect(id)
 
@@ -35,6 +59,7 @@ pub fn handle_connection(edit connection: listener.Connection) {
   claim before camps.Camps.play(_, _, player, _, _) { last camps.Camps.connect returned player }
   claim before camps.Camps.swap(_, _, player) { last camps.Camps.connect returned player }
 
+  set_network_timers(connection.socket)
   visitor = Visitor { id: shared_state.change(Shared, (state, tx) => state.connect(edit tx)) }
   var has_color = true, is_line_too_long = false
   loop {
@@ -108,7 +133,7 @@ fn tell(id: PlayerId, text: Str) {
 
 // Returns none as soon as there's something to send.
 fn read_line_or_output(edit connection: listener.Connection, id: PlayerId) -> List<u8>? {
-  // A seated player may be waiting for their partner. TCP keepalive drops a dead one.
+  // A seated player may be waiting for their partner. `network_timers` drop a dead one.
   is_seated = shared_state.read(Shared, state => state.is_seated(id))
   connection.mark_idle()
 
