@@ -43,6 +43,18 @@ test "a visitor is welcomed, and help shows the pitches that the voice can sing"
   })
 }
 
+test "the directions for joining say to make a word up, and the help says why" with scenarios {
+  with_server(() => {
+    for shown in [receive("cy"), send("cy", "look\n"), send("cy", "drone\nleave\n")] {
+      expect shown.contains("Type `drone` or `overtone`") and not shown.contains("birch")
+      expect shown.contains("make up a word that others won't guess")
+    }
+
+    expect send("cy", "help\n").contains("Anyone who has the word can take an empty part")
+    expect meet("birch").0.contains("Breath 1,")
+  })
+}
+
 test "each player sees only their own drawing, until the ending" with scenarios {
   with_server(() => {
     (land, herd) = meet(each("", "birch"))
