@@ -2,6 +2,7 @@
 import sockets
 import tasks
 import server/scenarios { checkpoint, close, kill, send_sigterm, start, wait, write_bytes }
+import ./command
 import ./guide
 import ./marks
 import ./valleys
@@ -52,6 +53,38 @@ test "the directions for joining say to make a word up, and the help says why" w
 
     expect send("cy", "help\n").contains("Anyone who has the word can take an empty part")
     expect meet("birch").0.contains("Breath 1,")
+  })
+}
+
+// The friends' words in the commands that a text quotes. WORD, in capitals, is a blank to fill in.
+fn words_offered(text: Str) -> List<Text> {
+  var offered = List<Text>()
+  for i, quoted in text.split('`').list() {
+    if i % 2 == 0 or quoted.words().get(1) == "WORD" { continue }
+    if command.parse(quoted) is some(:join(_, some(word), _)) { offered.push(word) }
+  }
+
+  offered
+}
+
+expect words_offered("Type `drone`, `drone elm 4` or `drone WORD`, and not drone ash.") == ["elm"]
+
+test "whatever a player types, wherever they are, they're offered no word but their own"
+    with scenarios {
+  with_server(() => {
+    // Ann and bo type these in turn: from the welcome, by way of a wild valley, to the way home.
+    way = ["drone own 6 wild", "overtone own", "dawn", "dawn", "next", "next"]
+    var shown = receive("ann")
+    for i, line in way.first_items(each(0..=way.size)) {
+      shown += send(if i % 2 == 0 { "ann" } else { "bo" }, "{line}\n")
+    }
+
+    shown += send("bo", each("", "leave\n"))
+    for line in ["help", "look", "swap", "mid", "8", "hello", "drone own 5-123", "drone", "leave"] {
+      shown += send("ann", "{line}\n")
+    }
+
+    expect words_offered(shown).filter(word => word != "own") == []
   })
 }
 
