@@ -47,6 +47,8 @@
 - Strangers are paired in the order that they came. If one leaves, the other's game ends.
 - Friends' words are ASCII letters and digits, in either case, and `wild` is one too. They begin at
   the deeper of the depths that they ask for, in a wild valley if either asks for one.
+- The game never suggests a word. The directions for joining say to make one up, and where the help
+  or an ending shows a whole command, it has `WORD` in the word's place.
 - A mark outranks any depth, and both are told that a mark chose the valley. A second, different mark
   is refused, and the first friend goes on waiting.
 - What follows a friend's word is taken for a badly formed mark if it means nothing else, and has a

@@ -14,12 +14,15 @@ Each player connects with a line client, such as `nc 127.0.0.1 9000`. To begin:
 
 | One player types | The other types | |
 |-|-|-|
-| `drone birch` | `overtone birch` | You meet by a word, in a-z and 0-9. With none, you get a stranger. |
+| `drone WORD` | `overtone WORD` | You meet by a word of your own. With none, you get a stranger. |
 | `mid` | `8` | 150 Hz times 8 is 1200 Hz, and the ewe answers. |
 | `mid 1` | `8` | The herder walks to stone 1, to lead her around the cliff. |
 
+For WORD, make up a word that others won't guess, in a-z and 0-9. Anyone who has the word can take an
+empty part, even if a friend dropped out of it, because the game can't tell your friend from anyone else.
+
 `help` has all the rules and commands, and `plain` turns the colors off. Nothing is saved, but
-`drone birch 4` begins in the fourth valley.
+`drone WORD 4` begins in the fourth valley.
 
 If a friend drops out, they can come back by the same word while their partner stays. A filled part
 can't be taken. If their network dies without closing the connection, their partner is told within
@@ -40,10 +43,10 @@ that number, with new land, stones, animals and pitches.
 
 | Type | To |
 |-|-|
-| `drone birch wild`, `drone birch 4 wild` | Begin in one. If either friend asks, both get it, at the deeper depth asked for. |
+| `drone WORD wild`, `drone WORD 4 wild` | Begin in one. If either friend asks, both get it, at the deeper depth asked for. |
 | `wander`, at any ending | Go to a new one of the same depth. Strangers can too. |
 | `again` or `next`, after one | Sing that very valley again, or go to a wild one a depth deeper, and home after depth 6. |
-| `drone birch 4-07315528` | Begin in the valley with that mark, on any server. Its ending shows a valley's mark. |
+| `drone WORD 4-07315528` | Begin in the valley with that mark, on any server. Its ending shows a valley's mark. |
 
 `overtone` works as `drone` does. If you choose differently at an ending, `again` beats `wander`, and
 `wander` beats `next`. If friends give different marks, the second is refused.

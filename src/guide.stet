@@ -15,9 +15,11 @@ pub const welcome = """
   {how_to_join}
   """
 
+// This gives no example of a word, since every pair would copy it.
 pub const how_to_join = """
-  Type `drone` or `overtone` to sing with whoever comes. To meet a friend, both
-  add the same word, as in `drone birch` and `overtone birch`. `help` has more.
+  Type `drone` or `overtone` to sing with whoever comes. To meet a friend,
+  make up a word that others won't guess, and both type it after your part.
+  `help` has more.
   """
 
 pub fn waiting_for(part: Part, word: Str?) -> Text {
@@ -27,7 +29,7 @@ pub fn waiting_for(part: Part, word: Str?) -> Text {
 
 pub const bad_mark = """
   That isn't a mark. A mark is a depth from 1 to 6, a hyphen and eight digits,
-  as in `drone birch 2-05813947`.
+  as in `2-05813947`. It goes after your word.
   """
 
 pub fn denial_text(denial: Denial, part: Part) -> Text {
@@ -101,6 +103,10 @@ pub fn help() -> Text {
                   drone WORD wild    in a wild valley, which nobody has seen
                   drone WORD 4 wild  in a wild valley of depth 4
                   drone WORD MARK    in the wild valley that has that mark
+
+    For WORD, make up a word that others won't guess, in letters and digits.
+    Anyone who has the word can take an empty part, even if a friend dropped out
+    of it, because the game can't tell your friend from anyone else.
 
     You can change your choice until your partner has made theirs. If you differ
     at an ending, `again` beats `wander`, and `wander` beats `next`.
