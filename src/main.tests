@@ -478,6 +478,44 @@ test "the drone is sent a crack a breath before the ice breaks, and can still sa
   })
 }
 
+// Sings these breaths, and returns the drone's screen after the last.
+fn blueprint_after(breaths: [(Str, Str)]) -> Text {
+  var shown = ""
+  for (below, above) in breaths { shown = both(below, above).0 }
+  shown
+}
+
+const hole_legend = "   O  An animal was lost here. It's thin ice again.\r\n"
+
+test "the legend says that a hole is thin ice again, and drops it when a crack covers it"
+    with scenarios {
+  with_server(() => {
+    _ = meet("birch 3")
+    holed = blueprint_after([("low 1", "9"), ("low h", "9"), ("low h", "9"), ("low 1", "9")])
+    expect holed.count("~O~") == 1 and holed.contains(hole_legend)
+    expect not holed.contains("open water")
+
+    cracked = blueprint_after([("mid 2", "10"), ("mid 4", "10")])
+    expect cracked.contains(holed.lines().filter(row => row.contains("~O~"))[0].replace("O", "*"))
+    expect cracked.contains("THE ICE IS CRACKING") and not cracked.contains(" O ")
+  })
+}
+
+test "a hole that opens under another animal is listed only once that one has moved off"
+    with scenarios {
+  with_server(() => {
+    _ = meet("birch 2")
+    _ = blueprint_after([("low 1", "8"), ("low h", "8"), ("mid 1", "10"), ("mid h", "10")])
+    cracked = blueprint_after([("mid h", "10")])
+    expect cracked.contains("The goat is gone.") and cracked.count("~*~") == 1
+    expect not cracked.contains(" O ")
+
+    holed = blueprint_after([("low 3", "8")])
+    expect holed.count("~O~") == 1 and holed.contains(hole_legend)
+    expect not holed.contains("CRACKING")
+  })
+}
+
 test "a friend who loses their connection comes back to the same night" with scenarios {
   with_server(() => {
     expect meet("birch 4").0.contains("The Answering Wall")
