@@ -11,6 +11,7 @@ pub data Drawing { paper: Paper, rows: List<Text>, legend: List<Text> }
 // How one spot is drawn.
 type Cell = Text where it.size == 3
 
+const hole_note = " O  open water"
 const crack_warning = " *  THE ICE IS CRACKING under something. A step onto more ice will break it."
 
 // The only way to a drawing, so that a player can't be handed the wrong one.
@@ -28,6 +29,12 @@ pub fn drawing_for(tonight: Night, part: Part) -> Drawing {
         middle_of(result.rows, stray.spot) == '*' and result.legend.has(crack_warning)
       }
     }
+  }
+
+  // The drone's legend lists a hole or a crack just when one is drawn.
+  claim if not tonight.is_over() and part is :drone {
+    result.legend.has(hole_note) == has_mark(result.rows, 'O')
+      and result.legend.has(crack_warning) == has_mark(result.rows, '*')
   }
 
   if tonight.is_over() { return overlay(tonight.land, tonight.herd) }
@@ -75,6 +82,10 @@ spec fn is_on_ice(stray: Animal, ground: Land) -> Bool {
 // The character that's drawn in the middle of a spot.
 spec fn middle_of(rows: [Text], spot: Spot) -> u8? {
   (try rows.get(1 + spot.y)).get(2 + 3 * spot.x)
+}
+
+spec fn has_mark(rows: [Text], mark: u8) -> Bool {
+  any spot: Spot { middle_of(rows, spot) == mark }
 }
 
 data IceMarks { cracks: List<Spot>, holes: List<Spot> }
@@ -173,7 +184,8 @@ fn crowds(marks_by_spot: [Text]) -> List<Text> {
 
 // A crack is drawn over a hole, and between either singer's brackets.
 fn blueprint_cell(ground: Land, marks: IceMarks, stance: Spot, echo: Spot?, spot: Spot) -> Cell {
-  claim if marks.cracks.has(spot) { result[1] == '*' }
+  claim (result[1] == '*') == marks.cracks.has(spot)
+  claim (result[1] == 'O') == (marks.holes.has(spot) and not marks.cracks.has(spot))
 
   side = shading(ground.at(spot))
   middle: Text = if marks.cracks.has(spot) {
@@ -198,6 +210,9 @@ fn blueprint(ground: Land, marks: IceMarks, stance: Spot, echo: Spot?) -> Drawin
     middle_of(result.rows, spot) == '*' and result.legend.has(crack_warning)
   }
 
+  claim result.legend.has(hole_note) == has_mark(result.rows, 'O')
+  claim result.legend.has(crack_warning) == has_mark(result.rows, '*')
+
   rows = framed(spot => blueprint_cell(ground, marks, stance, echo, spot))
   var legend: List<Text> = ["[ ] you   H home   1 a stone   ### cliff   ~~~ thin ice"]
   if echo == stance {
@@ -206,7 +221,7 @@ fn blueprint(ground: Land, marks: IceMarks, stance: Spot, echo: Spot?) -> Drawin
     legend.push("( ) where the other singer will be, this breath")
   }
 
-  if not marks.holes.is_empty() { legend.push(" O  open water") }
+  if not marks.holes.is_empty() { legend.push(hole_note) }
   if not marks.cracks.is_empty() { legend.push(crack_warning) }
 
   Drawing { paper: :blueprint, rows, legend }

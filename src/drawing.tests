@@ -167,6 +167,25 @@ test "the blueprint marks each singer and each crack where it is, and nowhere el
   }
 }
 
+test "however holes and cracks overlap, the blueprint's legend lists just those that are drawn" {
+  spots = [Spot { x: 5, y: 3 }, Spot { x: 11, y: 3 }]
+  places = List.filled_by(3, _ => (each(spots), each(animal.Fate.astray, :lost)))
+  start = scattered(5, places)
+  tonight = start.after(Call { sound: :bare(:low), from: each(start.stance, spots[0]) })
+  if tonight.is_over() { return }
+
+  drawing = drawing_for(tonight, :drone)
+  for mark in ["O", "*"] {
+    is_listed = drawing.legend.any(line => line.starts_with(" {mark} "))
+    expect is_listed == drawing.rows.any(row => row.contains(mark))
+  }
+
+  for spot in spots {
+    is_hole = places.has((spot, :lost)) and not places.has((spot, :astray))
+    expect drawing.cell(spot).has('O') == is_hole
+  }
+}
+
 // The marks that a reader finds on a spot, with the legend's help.
 fn Drawing.marks_on(self, spot: Spot) -> Text {
   cell = @cell(spot)

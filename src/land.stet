@@ -18,7 +18,7 @@ pub type Ground = firm | ice | cliff | home
 
 // A place where the herder can stand. Home is one too, with the label 'H'.
 pub data Stone { label: Label, spot: Spot }
-pub type Label = u8 where it < 128  // ASCII, so that it takes one place in a drawing
+pub type Label = u8 where it is 'H' | '1'..='9'  // so that it can't pass for another mark
 
 pub data Land { ground: [[Ground; width]; height], stones: List<Stone> }
 
