@@ -34,7 +34,8 @@
   on one harmonic or without leaving home. Where there's ice, calling one pitch from home over and
   over loses an animal. Its old song is a real way to clear it, of 8 to 24 breaths.
 - Both players hear who answered a breath, and roughly from where.
-- A hole bears an animal as thin ice does.
+- A hole bears an animal as thin ice does. The blueprint's legend says that `O` is where one was
+  lost, and that it's thin ice again.
 - Only the blueprint shows cracking ice. It marks the spot for as long as an animal stands there,
   and that and the hole that a lost one leaves are all that it shows of the herd. A crack is
   drawn over a hole. Where the herder and the echo share a spot, it has a bracket of each: `[2)`.

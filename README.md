@@ -101,7 +101,8 @@ Nor do the proofs rule out a panic, which would end one connection and undo its 
    moves. For wild ones, this is checked as it runs.
 6. **The ice warns.** An animal is lost only if it was already on the ice when the breath began. After
    every breath that doesn't end the night, the drone's drawing has a `*` on the spot of each animal
-   on the ice, and a warning in its legend, even where there's a hole or a singer too.
+   on the ice, and a warning in its legend, even where there's a hole or a singer too. The legend has
+   that warning just when a `*` is drawn, and a line for `O` just when an `O` is.
 7. **A mark names one valley.** A wild valley is worked out from its mark alone, with no clock, file
    or other chance. A game that's given a mark begins in its valley, and what a returning friend asks
    for can't change the night. `again` keeps the valley, and beats `wander`, which beats `next`.

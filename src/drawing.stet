@@ -11,7 +11,7 @@ pub data Drawing { paper: Paper, rows: List<Text>, legend: List<Text> }
 // How one spot is drawn.
 type Cell = Text where it.size == 3
 
-const hole_note = " O  open water"
+const hole_note = " O  An animal was lost here. It's thin ice again."
 const crack_warning = " *  THE ICE IS CRACKING under something. A step onto more ice will break it."
 
 // The only way to a drawing, so that a player can't be handed the wrong one.
@@ -221,7 +221,7 @@ fn blueprint(ground: Land, marks: IceMarks, stance: Spot, echo: Spot?) -> Drawin
     legend.push("( ) where the other singer will be, this breath")
   }
 
-  if not marks.holes.is_empty() { legend.push(hole_note) }
+  if marks.holes.any(hole => not marks.cracks.has(hole)) { legend.push(hole_note) }
   if not marks.cracks.is_empty() { legend.push(crack_warning) }
 
   Drawing { paper: :blueprint, rows, legend }

@@ -93,7 +93,7 @@ test "a crack shows over a hole, and where either singer stands" {
   tonight = holed_lake(:astray).after(Call { sound: :bare(:low), from: Spot { x: singer_x, y: 3 } })
   drawing = drawing_for(tonight, :drone)
   expect drawing.rows[4][31..34] == drawn
-  expect drawing.legend.last_items(2) == [" O  open water", crack_warning]
+  expect drawing.legend[2..] == [crack_warning]
 }
 
 test "a hole alone is no warning, and the blue says who is gone" {
