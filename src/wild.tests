@@ -61,6 +61,20 @@ test "any mark's valley takes after the old one, and is worth singing" (mark: Ma
   expect_worth_singing(valley_of(mark), mark.depth)
 }
 
+// Each of these has a draft whose cliffs cover all its ice, and that's worth singing otherwise.
+const marks_with_a_dry_draft: List<Text> = [
+  "2-32609910", "2-80134361", "3-31904135", "5-04115887",
+  "5-71647994", "6-03754681", "6-49167742", "6-63799049",
+  "6-69035486", "6-79092975", "6-80806495", "6-95952666",
+  "6-96888092", "5-00350697", "5-00925830", "6-00024575",
+]
+
+test "so is that of a mark with a draft that has lost its ice" {
+  set_time_limit(120s)
+  mark = marks.parse(each(marks_with_a_dry_draft)) else panic("not a mark")
+  expect_worth_singing(valley_of(mark), mark.depth)
+}
+
 test "so is each spare" {
   depth = each(1..=valleys.count)
   expect_worth_singing(spares[depth - 1], depth)
@@ -100,4 +114,31 @@ test "a mark gives the valley that it always has" {
       Verse { pitch: 1200, stones: "4-1H-H" },
     ],
   }
+}
+
+test "so do Willow Fold and The Windless Pasture" {
+  fold = valley_of(Mark(2, 7))
+  expect fold.name == "Willow Fold" and fold.strays == [(:reindeer, 900), (:foal, 1440)]
+  expect fold.map == [
+    "###R~~~...2....",
+    "#4..~.F##......",
+    "...~~~.##....H.",
+    "...~~~.##......",
+    "...~~~.##......",
+    "#.3~~~...1....#",
+    "###~~.......###",
+  ]
+
+  pasture = valley_of(Mark(2, 32_609_911))
+  expect pasture.name == "The Windless Pasture"
+  expect pasture.strays == [(:camel, 1500), (:mare, 1080)]
+  expect pasture.map == [
+    "........4...###",
+    "..............#",
+    "..H....~~~.M3..",
+    ".....1~~~~~..C.",
+    "....~~~~~~.....",
+    "##.~~~~~....2.#",
+    "####~~~.....###",
+  ]
 }
