@@ -138,6 +138,8 @@ fn is_apart(spot: Spot, others: [Spot], paces: Int) -> Bool {
 
 // Returns a map with a home, these stones and these animals, or none if this try came out badly.
 pub fn draw_map(edit rng: Rng, has_ice: Bool, stones: [u8], strays: [u8]) -> List<Text>? {
+  claim if result is some(map) { map.any(row => row.has('~')) == has_ice }
+
   var sketch = Sketch {}
   if has_ice { sketch.add_water(edit rng) }
   walls = if has_ice { rng.below(2) } else { roll(edit rng, 1, 3) }

@@ -27,6 +27,7 @@ pub type Wild {
   pub readonly valley: Clearable,
 }
   claim if valley_of(@mark) returns named { @valley == named }
+  claim @valley.has_ice() == (@mark.depth is 2 | 3 | 5 | 6)
   claim match @request {
     :fresh(depth) => @mark.depth == depth
     :marked(given) => @mark == given
@@ -71,6 +72,8 @@ fn is_cleared_by_song(valley: Valley) -> Bool {
 
 // This uses no port, so it can't depend on the server or the time.
 pub fn valley_of(mark: Mark) -> Clearable uses nothing {
+  claim result.has_ice() == (mark.depth is 2 | 3 | 5 | 6)
+
   search(mark, max_drafts)
     else Clearable.of(spares[mark.depth - 1])
     else panic("the build has sung each spare")
@@ -85,6 +88,8 @@ const spares: List<Valley> = List.filled_by(valleys.count, i => {
 })
 
 fn search(mark: Mark, drafts: Int) -> Clearable? {
+  claim if result is some(valley) { valley.has_ice() == valleys.numbered(mark.depth).has_ice() }
+
   var rng = mark.dice()
   model = valleys.numbered(mark.depth)
 
@@ -108,6 +113,8 @@ const all_pitches: List<Int> = Set.of(
 
 // Returns a valley with no words or song yet, whose animals share pitches as the model's do.
 fn draft_like(model: Valley, edit rng: Rng) -> Valley? {
+  claim if result is some(draft) { draft.has_ice() == model.has_ice() }
+
   old_pitches = model.pitches()
   pitches = rng.sample(all_pitches, old_pitches.size)
   if not takes_both_voices(pitches) { return none }

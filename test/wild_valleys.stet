@@ -11,6 +11,11 @@ const marks_per_depth = 1000
 // Players keep marks. If this stops matching, mend the code and not the number.
 const fingerprint = "961427e30ab73316373d9252d977f5b77f9c235b69a6091db2a2e7a35b07ad38"
 
+// These marks pass over a draft whose cliffs cover all its ice. Their valleys change if such a
+// draft is given up any sooner, and the 6,000 are too few to show that.
+const rare_marks: List<Mark> = [Mark(2, 661_366), Mark(3, 824_674), Mark(6, 155_822)]
+const rare_fingerprint = "eb85725b59c4966219a3525cefbd2cef15947edf743398f2dde6608780c9ce80"
+
 fn written_out(valley: Valley) -> Text {
   strays = valley.strays.map(((kind, pitch)) => "{kind.name} {pitch}")
   song = valley.old_song.map(verse => "{verse.pitch} {verse.stones}")
@@ -18,7 +23,18 @@ fn written_out(valley: Valley) -> Text {
   (words + valley.map + strays + song).join("\n")
 }
 
+fn expect_fingerprint(pinned: [Mark], expected: Str) {
+  var hash = Sha256.new()
+  for mark in pinned { hash.add(written_out(wild.valley_of(mark))) }
+  found = codec.hex(hash.digest())
+  if found != expected {
+    panic("a rare mark gives another valley than it did: {found}")
+  }
+}
+
 fn main() {
+  expect_fingerprint(rare_marks, rare_fingerprint)
+
   var hash = Sha256.new(), maps = Set<List<Text>>()
   for depth in 1..=valleys.count {
     for i in 0..marks_per_depth {
