@@ -13,11 +13,13 @@
 4. My choice is secret until we've both chosen. Then we hear the same thing.
 5. Every valley can be cleared without losing an animal, and so can every wild one, whatever its mark.
 6. No animal is lost without warning: the ice always cracks at least a breath before it breaks.
-7. A mark always gives the same valley, on any server and after a restart.
+7. A mark always gives the same valley, on any server and after a restart. The owner has allowed
+   one exception, once: a mark that gave no ice against rule 12 has a new valley, and keeps it.
 8. I'm shown a valley's mark only at its ending, even if my partner typed it.
 9. My part never changes unless we've both asked for it.
 10. A trade moves no animal, and changes no count.
 11. If my partner's network dies, I'm told within three minutes, and their part is free.
+12. Every wild valley of depth 2, 3, 5 or 6 has thin ice, whatever its mark.
 
 ## Other rules that a player would notice
 - Each valley has an ending. It comes when no animal is still astray, or when both players choose

@@ -116,6 +116,10 @@ Nor do the proofs rule out a panic, which would end one connection and undo its 
    a trade comes as soon as it's due.
 10. **A trade disturbs nothing.** Neither `swap` nor a trade changes anyone's night, with its animals
     and breaths, or their count for the way home. A trade keeps the valley, and forgets a waiting choice.
+11. A dead network's three minutes are only tested, as below.
+12. **The icy depths have ice.** Whatever its mark, a wild valley's map has thin ice if its depth is
+    2, 3, 5 or 6, and none otherwise. Each draft is checked for that as it's drawn, and one that fails
+    gives way to the next. That the ice can lose an animal is only tested.
 
 ## What's only tested
 - No mistake short of a loss stops a valley from being cleared. A script visits every position of
@@ -127,6 +131,7 @@ Nor do the proofs rule out a panic, which would end one connection and undo its 
   dead end, need both players to change notes and the herder to leave home, and have an old song of
   8 to 24 breaths. Where there's ice, calling from home can lose an animal. They have no specks.
 - 6,000 marks give different maps, each within half a second, and the same valleys as they always have.
+  The valleys of 19 rare marks, which pass over a draft with no ice, are pinned too.
 - What each connection is really sent, in every breath of each valley's song, with a `look` and a
   return at each. Nothing that a player types reaches their partner as words.
 - The drone's drawing has each singer and each crack on its own spot and no other. Every animal that's

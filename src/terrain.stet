@@ -159,5 +159,8 @@ pub fn draw_map(edit rng: Rng, has_ice: Bool, stones: [u8], strays: [u8]) -> Lis
     }))
   }
 
-  sketch.rows.map(row => row.utf8_lossy())
+  // The cliffs may have covered all the ice. This has to come after the last draw, since giving up
+  // sooner would change the later drafts, and so the valleys, of marks that pass over this one.
+  map = sketch.rows.map(row => row.utf8_lossy())
+  if map.any(row => row.has('~')) == has_ice { map } else { none }
 }

@@ -16,6 +16,16 @@ const fingerprint = "961427e30ab73316373d9252d977f5b77f9c235b69a6091db2a2e7a35b0
 const rare_marks: List<Mark> = [Mark(2, 661_366), Mark(3, 824_674), Mark(6, 155_822)]
 const rare_fingerprint = "eb85725b59c4966219a3525cefbd2cef15947edf743398f2dde6608780c9ce80"
 
+// These marks would stop at such a draft, but for its ice.
+const redrafted_marks: List<Text> = [
+  "2-32609910", "2-80134361", "3-31904135", "5-04115887",
+  "5-71647994", "6-03754681", "6-49167742", "6-63799049",
+  "6-69035486", "6-79092975", "6-80806495", "6-95952666",
+  "6-96888092", "5-00350697", "5-00925830", "6-00024575",
+]
+
+const redrafted_fingerprint = "dac1d88b0d67ad39d0470f1b44e79d985cd63d76018e0b6e51990bd7a8bbb38e"
+
 fn written_out(valley: Valley) -> Text {
   strays = valley.strays.map(((kind, pitch)) => "{kind.name} {pitch}")
   song = valley.old_song.map(verse => "{verse.pitch} {verse.stones}")
@@ -34,6 +44,7 @@ fn expect_fingerprint(pinned: [Mark], expected: Str) {
 
 fn main() {
   expect_fingerprint(rare_marks, rare_fingerprint)
+  expect_fingerprint(redrafted_marks.filter_map(marks.parse), redrafted_fingerprint)
 
   var hash = Sha256.new(), maps = Set<List<Text>>()
   for depth in 1..=valleys.count {
