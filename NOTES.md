@@ -32,6 +32,8 @@
 - A wild valley has the size, the echo and the numbers of animals, pitches and stones of the old
   valley of its depth, and thin ice if that has any. Its name and opening line are chosen apart from
   its land and herd. It arrives within half a second, and other pairs notice no pause.
+- A crowd who ask for wild valleys at once wait longer. At depth 6, on four cores, 100 pairs wait
+  about 0.3 seconds, 400 about 1.2, and 1,000 about 3.
 - No mistake short of a loss stops a wild valley from being cleared. It can't be cleared on one drone,
   on one harmonic or without leaving home. Where there's ice, calling one pitch from home over and
   over loses an animal. Its old song is a real way to clear it, of 8 to 24 breaths.

@@ -51,6 +51,9 @@ that number, with new land, stones, animals and pitches.
 `overtone` works as `drone` does. If you choose differently at an ending, `again` beats `wander`, and
 `wander` beats `next`. If friends give different marks, the second is refused.
 
+A wild valley arrives within half a second, but a crowd who ask at once wait longer. At depth 6, on
+four cores, 100 pairs wait about 0.3 seconds, 400 about 1.2, and 1,000 about 3.
+
 The singing is modeled on the *sygyt* style of *khöömei*, in which melodies keep to the 6th, 8th,
 9th, 10th and 12th harmonics. The valleys, and animals that each have a pitch, are invented.
 
@@ -130,8 +133,9 @@ Nor do the proofs rule out a panic, which would end one connection and undo its 
 - Generated marks' valleys take after the old ones, and pass a second, plainer search: they have no
   dead end, need both players to change notes and the herder to leave home, and have an old song of
   8 to 24 breaths. Where there's ice, calling from home can lose an animal. They have no specks.
-- 6,000 marks give different maps, each within half a second, and the same valleys as they always have.
-  The valleys of 19 rare marks, which pass over a draft with no ice, are pinned too.
+- 6,000 marks give different maps, and the same valleys as they always have. The valleys of 19 rare
+  marks, which pass over a draft with no ice, are pinned too. Made one at a time, each of the 6,000
+  takes under half a second. A crowd's waits were measured by hand.
 - What each connection is really sent, in every breath of each valley's song, with a `look` and a
   return at each. Nothing that a player types reaches their partner as words.
 - The drone's drawing has each singer and each crack on its own spot and no other. Every animal that's
