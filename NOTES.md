@@ -1,9 +1,7 @@
 # Notes
 
 ## Open questions
-- Should a trade that's agreed during a night wait for that night's ending? The ticket lets a pair
-  agree at any time, but trading then would show each player the other's drawing, against rule 3. So
-  it waits, even in the first breath. A pair who want it sooner can both choose `dawn`, then `again`.
+None.
 
 ## Rules that must always hold
 1. The overtone is always a true harmonic of the drone.
