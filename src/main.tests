@@ -88,6 +88,26 @@ test "whatever a player types, wherever they are, they're offered no word but th
   })
 }
 
+test "strangers are paired in the order that they came" with scenarios {
+  with_server(() => {
+    for name in ["ann", "bo"] { _ = send(name, "drone\n") }
+    _ = send("cy", "overtone\n")
+    expect receive("ann").contains("Breath 1,") and receive("bo") == ""
+    _ = send("di", "overtone\n")
+    expect receive("bo").contains("Breath 1,") and receive("ann") == ""
+  })
+}
+
+test "a player who has a part is refused another, and their choice stands" with scenarios {
+  with_server(() => {
+    _ = meet("")
+    _ = send("ann", "mid\n")
+    expect send("ann", "overtone elm\n") == "You have a part already. Type `leave` first.\r\n\r\n"
+    expect receive("bo") == ""
+    expect send("bo", "8\n").contains("The ewe bleats")
+  })
+}
+
 test "each player sees only their own drawing, until the ending" with scenarios {
   with_server(() => {
     (land, herd) = meet(each("", "birch"))
@@ -117,6 +137,24 @@ test "the blue is blue until a player asks for plain text" with scenarios {
     expect meet("").1.contains("48;5;25m")
     expect not send("bo", "plain\nlook\n").contains("\u{1b}")
     expect send("ann", "look\n").contains("\u{1b}")
+  })
+}
+
+test "`color` and `colour` each turn the colors on again" with scenarios {
+  with_server(() => {
+    _ = meet("")
+    name = each("ann", "bo")
+    expect not send(name, "plain\nlook\n").contains("\u{1b}")
+    expect send(name, each("color\n", "colour\n")) == "Drawings will be in color.\r\n\r\n"
+    expect send(name, "look\n").contains("\u{1b}[38;5;")
+  })
+}
+
+test "`?` gives just what `help` does" with scenarios {
+  with_server(() => {
+    _ = meet("")
+    shown = send("ann", "?\n")
+    expect shown.starts_with("Each breath you both choose") and shown == send("ann", "help\n")
   })
 }
 
@@ -169,6 +207,14 @@ test "a shutdown doesn't wait for players, and tells them" with scenarios {
   })
 }
 
+test "the server exits with 2 if it has no options, and with 1 if its port is taken"
+    with scenarios {
+  with_server(() => {
+    expect scenarios.run_command("").exit_code == 2
+    expect scenarios.run_command("--listen 127.0.0.1:8090").exit_code == 1
+  })
+}
+
 // What the two players type, in each breath of a valley's old song.
 fn old_song_lines(valley: valleys.Valley) -> List<(Text, Text)> {
   var lines = List<(Text, Text)>()
@@ -194,6 +240,74 @@ test "two players can bring every animal home, in every valley" with scenarios {
 
     expect last.contains("16 of 16 came home")
     expect send("ann", "drone\n").contains("You listen for someone")
+  })
+}
+
+test "an animal that a cliff has stopped still answers, but comes no nearer" with scenarios {
+  with_server(() => {
+    _ = meet("")
+    for heading in ["coming toward you", "coming toward you", "but comes no nearer"] {
+      (for_ann, for_bo) = both("mid", "8")
+      for shown in [for_ann, for_bo] {
+        expect shown.contains("The ewe bleats, far to the east, {heading}.")
+      }
+    }
+  })
+}
+
+test "both screens say what the cliffs are about to return, unless it's silence" with scenarios {
+  with_server(() => {
+    _ = meet("birch 4")
+    breaths: List<(Str, Str, Str?)> = [
+      ("mid", "9", "The cliffs are about to return 9 over mid, 1350 Hz."),
+      ("low", "rest", "The cliffs are about to return a bare low drone."),
+      ("rest", "9", none),
+    ]
+    for (below, above, expected) in breaths {
+      (for_ann, for_bo) = both(below, above)
+      for shown in [for_ann, for_bo] {
+        expect shown.contains("--- Breath")
+        expect shown.lines().first_where(line => line.contains("about to return")) == expected
+      }
+    }
+  })
+}
+
+test "one player's `dawn` is a rest, and both players' ends the night" with scenarios {
+  with_server(() => {
+    _ = meet("")
+    (for_ann, for_bo) = both("dawn", "8")
+    for shown in [for_ann, for_bo] {
+      expect shown.starts_with("The drone drops away") and shown.contains("Breath 2,")
+      expect shown.contains("Half of you is ready to stop, and wait for dawn.")
+    }
+
+    _ = both("dawn", "dawn")
+    expect send("ann", "mid\n").starts_with("This night is over.")
+    expect receive("bo") == ""
+  })
+}
+
+test "the way home says whether any animal is missing" with scenarios {
+  with_server(() => {
+    _ = meet("birch 6")
+    _ = both("dawn", "dawn")
+    gave_up = both("next", "next")
+    for shown in [gave_up.0, gave_up.1] {
+      expect shown.contains("You count them twice, and leave the gate a little open for the rest.")
+    }
+
+    _ = meet("birch 6")
+    for below in ["high h", "high h", "high 2", "high h"] { _ = both(below, "8") }
+    for below in ["mid h", "mid 2", "rest", "mid h", "mid h", "mid h"] { _ = both(below, "8") }
+    for stone in ["h", "2", "4", "h", "h", "h"] { _ = both("high {stone}", "10") }
+    cleared = both("next", "next")
+    for shown in [cleared.0, cleared.1] {
+      expect shown.contains("4 of 4 came home, in 16 breaths.")
+      expect shown.contains(
+        "You count them twice by the light from the door, and nobody is missing."
+      )
+    }
   })
 }
 
