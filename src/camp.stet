@@ -45,7 +45,7 @@ pub type Camp {
   }
 
 // Nobody sees this duet, which is replaced when two players meet.
-pub fn Camp.new() -> Camp { Camp { pair: Duet(1) } }
+pub fn Camp.new() -> Camp { Camp { pair: Duet(:old(1)) } }
 
 // Seats a player, or returns why not. It fails with `wild.Unmade` if the two are to begin in a wild
 // valley that isn't `ready`.
@@ -73,9 +73,7 @@ pub fn Camp.admit(edit self, id: PlayerId, part: Part, wish: Wish, ready: Wild? 
   claim if succeeds and result is none and (old @singers).has(part.other()) {
     every asked in [old @wish else wishes.no_wish, wish] {
       if old @wish is not none and asked is :wild(:marked(mark)) {
-        @pair.in_wild is some(made)
-          and made.mark == mark
-          and @pair.tonight == made.valley.nightfall()
+        @pair.site is :wild(made) and made.mark == mark and @pair.tonight == made.valley.nightfall()
       }
     }
   }
@@ -100,8 +98,8 @@ pub fn Camp.admit(edit self, id: PlayerId, part: Part, wish: Wish, ready: Wild? 
     agreed = wishes.combine(earlier, wish) else return :marks_differ
     if @singers.has(part.other()) {
       @pair = match agreed {
-        :tame(valley) => Duet(valley)
-        :wild(request) => Duet.beginning_in(wild.made_for(request, ready))
+        :old(number) => Duet(:old(number))
+        :wild(request) => Duet(:wild(wild.made_for(request, ready)))
       }
 
       @wish = none
@@ -173,7 +171,7 @@ pub fn Camp.trade_if_due(edit self) -> Bool {
 
   // A trade moves no animal, and changes no count.
   claim @pair.tonight == old @pair.tonight and @pair.tally == old @pair.tally
-  claim @pair.valley == old @pair.valley and @pair.in_wild == old @pair.in_wild
+  claim @pair.site == old @pair.site
 
   if not @is_trade_agreed() or not @pair.tonight.is_over() { return false }
 
@@ -200,11 +198,11 @@ pub fn Camp.forget_witnesses(edit self, is_connected: fn(PlayerId) -> Bool) {
 test "a camp remembers only the witnesses who are still connected" {
   var camp = Camp()
   for id in 1..=9 {
-    expect camp.admit(id, :drone, :tame(1)) is none
+    expect camp.admit(id, :drone, :old(1)) is none
     camp.release(:drone)
   }
 
   camp.forget_witnesses(id => id == 4)
   expect camp.witnesses.keys() == [4]
-  expect camp.admit(4, :overtone, :tame(1)) == :has_seen_other_part
+  expect camp.admit(4, :overtone, :old(1)) == :has_seen_other_part
 }

@@ -17,7 +17,7 @@ fn Camps.act(edit self, edit id: PlayerId, action: Action) {
   var tx = Tx.for_test()
   _ = @take_outbox(id)
   match action {
-    :join(part, false, _) => @join(edit tx, id, part, none, :tame(1))
+    :join(part, false, _) => @join(edit tx, id, part, none, :old(1))
     :join(part, true, wish) => @join_birch(id, part, wish)
     :play(move) => @play(edit tx, id, move) catch wild.Unmade { request } {
       @play(edit tx, id, move, Wild(request, lot: id))
@@ -179,8 +179,8 @@ test "however many moves one player tries, their partner is sent nothing" (
   var state = Camps {}, tx = Tx.for_test()
   player = state.connect(edit tx)
   partner = state.connect(edit tx)
-  state.join(edit tx, player, part, none, :tame(1))
-  state.join(edit tx, partner, part.other(), none, :tame(1))
+  state.join(edit tx, player, part, none, :old(1))
+  state.join(edit tx, partner, part.other(), none, :old(1))
   _ = state.take_outbox(partner)
 
   for move in moves { state.play(edit tx, player, move) }
@@ -193,19 +193,19 @@ type Probe = look | wrong_move | join_again | swap | leave_and_return
 fn sent_while_probing(part: Part, probes: [Probe], partner_moves: [Move]) -> List<Block> {
   var state = Camps {}, tx = Tx.for_test(), sent = List<Block>()
   var player = state.connect(edit tx), partner = state.connect(edit tx)
-  state.act(edit player, :join(part, true, :tame(1)))
-  state.act(edit partner, :join(part.other(), true, :tame(1)))
+  state.act(edit player, :join(part, true, :old(1)))
+  state.act(edit partner, :join(part.other(), true, :old(1)))
   for probe in probes {
     for move in partner_moves { state.act(edit partner, :play(move)) }
     _ = state.take_outbox(partner)
     match probe {
       :look => state.look(edit tx, player)
       :wrong_move => state.play(edit tx, player, :go(:next))
-      :join_again => state.join(edit tx, player, part, "birch", :tame(1))
+      :join_again => state.join(edit tx, player, part, "birch", :old(1))
       :swap => state.swap(edit tx, player)
       :leave_and_return => {
         state.leave(edit tx, player)
-        state.join(edit tx, player, part, "birch", :tame(1))
+        state.join(edit tx, player, part, "birch", :old(1))
       }
     }
 
@@ -231,8 +231,8 @@ test "whatever the others do, and however often, they can't fill a player's outb
 ) {
   var state = Camps {}, tx = Tx.for_test(), player = state.connect(edit tx)
   var others = List.filled_by(3, _ => state.connect(edit tx))
-  state.act(edit player, :join(part, by_word, :tame(1)))
-  state.act(edit others[0], :join(part.other(), by_word, :tame(1)))
+  state.act(edit player, :join(part, by_word, :old(1)))
+  state.act(edit others[0], :join(part.other(), by_word, :old(1)))
   state.act(edit player, :play(own_move))
 
   for _ in 0..max_outbox_size {

@@ -10,7 +10,7 @@ const cleared_valleys: List<Int> = List.filled_by(valleys.count, i => i + 1).fil
 
 fn is_cleared(number: valleys.Number) -> Bool {
   valley = valleys.numbered(number)
-  var pair = Duet(number)
+  var pair = Duet(:old(number))
   for verse in valley.old_song {
     (drone, harmonic) = voice.ways_to_sing(verse.pitch).first() else return false
     for stone in verse.stones.bytes {

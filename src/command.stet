@@ -50,7 +50,7 @@ fn parse_wish(words: [Str]) -> Wish? {
     ["wild"] => :wild(:fresh(1))
     [depth, "wild"] => :wild(:fresh(try parse_depth(depth)))
     [word] if marks.parse(word) is some(mark) => :wild(:marked(mark))
-    [depth] => :tame(try parse_depth(depth))
+    [depth] => :old(try parse_depth(depth))
     else => none
   }
 }
@@ -80,9 +80,9 @@ fn parse_stone(word: Str) -> u8? {
   if word.size == 1 and word[0].is_digit() { word[0] } else { none }
 }
 
-expect parse("drone") == :join(:drone, none, :tame(1))
-expect parse(" Overtone Birch 4 ") == :join(:overtone, "birch", :tame(4))
-expect parse("drone wild") == :join(:drone, "wild", :tame(1))
+expect parse("drone") == :join(:drone, none, :old(1))
+expect parse(" Overtone Birch 4 ") == :join(:overtone, "birch", :old(4))
+expect parse("drone wild") == :join(:drone, "wild", :old(1))
 expect parse("drone wild WILD") == :join(:drone, "wild", :wild(:fresh(1)))
 expect parse("drone birch 4 wild") == :join(:drone, "birch", :wild(:fresh(4)))
 expect parse("drone birch 4-07315528") == :join(:drone, "birch", :wild(:marked(Mark(4, 7315528))))

@@ -1,6 +1,7 @@
 // Two players' way through the valleys. Each chooses in secret, and nothing happens until both
 // have.
 import ./night { Answer, Call, Night }
+import ./sites { Site }
 import ./valleys
 import ./voice { Drone, Harmonic, Part, Sound }
 import ./wild { Wild }
@@ -33,30 +34,14 @@ pub type Outcome =
 pub data Tally { strays: Int = 0, safe: Int = 0, breaths: Int = 0 }
 
 pub type Duet {
-  pub readonly valley: valleys.Number,  // or the depth, in a wild one
-  pub readonly in_wild: Wild? = none,
+  pub readonly site: Site,
   pub readonly tonight: Night,
   pub readonly tally: Tally = Tally {},
   first_choice: (Part, Move)? = none,  // private, so that nothing that's shown can depend on it
 }
   claim if @first_choice is some((who, move)) { is_allowed(@tonight, who, move) }
-  claim if @in_wild is some(made) { made.mark.depth == @valley }
 
-pub fn Duet.new(valley: valleys.Number) -> Duet {
-  Duet { valley, tonight: valleys.numbered(valley).nightfall() }
-}
-
-pub fn Duet.beginning_in(take made: Wild) -> Duet {
-  Duet { valley: made.mark.depth, tonight: made.valley.nightfall(), in_wild: made }
-}
-
-fn nightfall_in(valley: valleys.Number, in_wild: Wild?) -> Night {
-  if in_wild is some(made) { made.valley.nightfall() } else { valleys.numbered(valley).nightfall() }
-}
-
-pub fn Duet.lore(self) -> valleys.Lore {
-  if @in_wild is some(made) { made.valley.lore() } else { valleys.lore_of(@valley) }
-}
+pub fn Duet.new(take site: Site) -> Duet { Duet { tonight: site.nightfall(), site } }
 
 pub spec fn Duet.has_chosen(self, part: Part) -> Bool {
   @first_choice is some((who, _)) and who == part
@@ -64,10 +49,6 @@ pub spec fn Duet.has_chosen(self, part: Part) -> Bool {
 
 spec fn Duet.choice_of(self, part: Part) -> Move? {
   if @first_choice is some((who, move)) and who == part { move } else { none }
-}
-
-spec fn Duet.is_in_valley_of(self, other: Duet) -> Bool {
-  @valley == other.valley and @in_wild == other.in_wild
 }
 
 pub fn Duet.forget_choice(edit self) { @first_choice = none }
@@ -110,11 +91,11 @@ spec fn is_sung(outcome: Outcome, tonight: Night, below: Move, above: Move) -> B
     and breath.is_dawn_wanted == (below is :dawn or above is :dawn)
 }
 
-// `again` keeps that very valley and `wander` takes a fresh one, while `next` stays wild or tame.
+// `again` keeps that very valley and `wander` takes a fresh one, while `next` stays wild or old.
 spec fn Duet.has_gone_on(self, before: Duet, one: Way, other: Way, winner: Way?) -> Bool {
-  is_fresh = @in_wild is some(made) and made.request == :fresh(@valley)
+  is_fresh = @site is :wild(made) and made.request == :fresh(made.mark.depth)
   if one is :again or other is :again {
-    @is_in_valley_of(before)
+    @site == before.site
       and @tally == before.tally
       and (if one == other { winner is none } else { winner is some(:again) })
   } else if one is :wander or other is :wander {
@@ -122,7 +103,7 @@ spec fn Duet.has_gone_on(self, before: Duet, one: Way, other: Way, winner: Way?)
       and @tally == before.tally
       and (if one == other { winner is none } else { winner is some(:wander) })
   } else {
-    winner is none and if before.in_wild is none { @in_wild is none } else { is_fresh }
+    winner is none and if before.site is :old(_) { @site is :old(_) } else { is_fresh }
   }
 }
 
@@ -163,15 +144,15 @@ pub fn Duet.play(edit self, part: Part, move: Move, ready: Wild? = none) -> Outc
       and @choice_of(part.other()) is some(:go(theirs))
       and mine is not :again
       and theirs is not :again
-      and (mine is :wander or theirs is :wander or @in_wild is not none)
+      and (mine is :wander or theirs is :wander or @site is :wild(_))
       and not (ready?.request is some(:fresh(depth))
-        and depth == @valley + Int(mine is :next and theirs is :next))
+        and depth == @site.depth() + Int(mine is :next and theirs is :next))
   }
 
   // Alone, a player can change nothing that either of them sees.
   claim if not (old self).has_chosen(part.other()) { succeeds and result is :held | :refused(_) }
   claim if succeeds and result is :held | :refused(_) {
-    @tonight == old @tonight and @is_in_valley_of(old self)
+    @tonight == old @tonight and @site == old @site
   }
 
   // A move is refused just if it isn't allowed, and then any earlier choice stands.
@@ -186,11 +167,11 @@ pub fn Duet.play(edit self, part: Part, move: Move, ready: Wild? = none) -> Outc
     (below, above) = if part is :drone { (move, theirs) } else { (theirs, move) }
     if old @tonight.is_over() {
       result is :night_fell(_) | :finished
-        and @valley
-          == old @valley
+        and @site.depth()
+          == (old @site).depth()
             + Int(result is :night_fell(_) and move is :go(:next) and theirs is :go(:next))
     } else {
-      is_sung(result, old @tonight, below, above) and @is_in_valley_of(old self)
+      is_sung(result, old @tonight, below, above) and @site == old @site
     }
   }
 
@@ -203,10 +184,9 @@ pub fn Duet.play(edit self, part: Part, move: Move, ready: Wild? = none) -> Outc
   }
 
   claim if succeeds and result is :night_fell(_) {
-    if @in_wild is some(made) {
-      @tonight == made.valley.nightfall()
-    } else {
-      @tonight == valleys.numbered(@valley).nightfall()
+    match @site {
+      :old(number) => @tonight == valleys.numbered(number).nightfall()
+      :wild(made) => @tonight == made.valley.nightfall()
     }
   }
 
@@ -276,13 +256,19 @@ table winner_of(one: Way, other: Way) -> Way {
   :next   | :next   => :next
 }
 
-// Returns the wild valley that a way leads to, or none if it leads to an old one, or home.
-fn Duet.wild_beyond(self, way: Way, ready: Wild?) -> Wild? {
+type Destination = valley(Site) | home
+
+fn destination(from: Site, way: Way, ready: Wild?) -> Destination {
   match way {
-    :again => @in_wild
-    :wander => wild.made_for(:fresh(@valley), ready)
-    :next if @in_wild is none => none
-    :next => wild.made_for(:fresh(try valleys.Number.of(@valley + 1)), ready)
+    :again => :valley(from)
+    :wander => :valley(:wild(wild.made_for(:fresh(from.depth()), ready)))
+    :next => {
+      deeper = valleys.Number.of(from.depth() + 1) else return :home
+      match from {
+        :old(_) => :valley(:old(deeper))
+        :wild(_) => :valley(:wild(wild.made_for(:fresh(deeper), ready)))
+      }
+    }
   }
 }
 
@@ -290,16 +276,16 @@ fn Duet.move_on(edit self, one: Way, other: Way, ready: Wild?) -> Outcome {
   claim if succeeds { result is :night_fell(_) | :finished }
 
   way = winner_of(one, other)
-  beyond = @wild_beyond(way, ready)
+  beyond = destination(@site, way, ready)  // This may fail, so it comes before any change.
   @first_choice = none
   if way is :next {
     @tally.strays += @tonight.herd.size
     @tally.safe += @tonight.count(:safe)
     @tally.breaths += @tonight.breaths
-    @valley = valleys.Number.of(@valley + 1) else return :finished
   }
 
-  @tonight = nightfall_in(@valley, beyond)
-  @in_wild = beyond
+  :valley(site) = take beyond else return :finished
+  @tonight = site.nightfall()
+  @site = site
   :night_fell(if one == other { none } else { way })
 }

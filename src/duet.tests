@@ -9,14 +9,14 @@ fn Duet.both(edit self, below: Move, above: Move) -> Outcome {
 }
 
 test "a breath joins the drone's note and stone with the overtone's harmonic" {
-  var duet = Duet(1)
+  var duet = Duet(:old(1))
   :breathed(breath) = duet.both(:hum(:mid, '1'), :shape(:eighth)) else panic("no breath")
   expect breath.call.sound.pitch() == 1200 and breath.call.from == duet.tonight.land.stone('1')
   expect breath.answers.map(answer => answer.animal.kind) == [:ewe]
 }
 
 test "a player can change their mind until their partner has chosen" {
-  var duet = Duet(1)
+  var duet = Duet(:old(1))
   expect duet.play(:drone, :hum(:mid, '1')) == :held
   expect duet.play(:drone, :hum(:high, none)) == :held
   expect duet.play(:drone, :hum(:low, '9')) == :refused(:no_such_stone)
@@ -25,7 +25,7 @@ test "a player can change their mind until their partner has chosen" {
 }
 
 test "each player can make only their own part's moves" {
-  var duet = Duet(1)
+  var duet = Duet(:old(1))
   expect duet.play(:drone, :shape(:sixth)) == :refused(:not_your_part)
   theirs: Move = each(:hum(:low, none), :rest('1'), :rest('9'))
   expect duet.play(:overtone, theirs) == :refused(:not_your_part)
@@ -33,7 +33,7 @@ test "each player can make only their own part's moves" {
 }
 
 test "dawn takes both players, and for one alone it's a rest" {
-  var duet = Duet(1)
+  var duet = Duet(:old(1))
   :breathed(breath) = duet.both(:hum(:mid, none), :dawn) else panic("no breath")
   expect breath.call.sound == :bare(:mid) and breath.is_dawn_wanted
   expect duet.both(:dawn, :dawn) == :dawned
@@ -41,13 +41,13 @@ test "dawn takes both players, and for one alone it's a rest" {
 }
 
 test "the pair goes deeper only if both want to" {
-  var duet = Duet(5)
+  var duet = Duet(:old(5))
   _ = duet.both(:dawn, :dawn)
   expect duet.both(:go(:next), :go(:again)) == :night_fell(:again)
-  expect duet.valley == 5 and not duet.tonight.is_over() and duet.tally == Tally {}
+  expect duet.site == :old(5) and not duet.tonight.is_over() and duet.tally == Tally {}
 
   _ = duet.both(:dawn, :dawn)
-  expect duet.both(:go(:next), :go(:next)) == :night_fell(none) and duet.valley == 6
+  expect duet.both(:go(:next), :go(:next)) == :night_fell(none) and duet.site == :old(6)
   _ = duet.both(:dawn, :dawn)
   expect duet.both(:go(:next), :go(:next)) == :finished and duet.tally == Tally { strays: 7 }
 }
@@ -69,7 +69,7 @@ fn Duet.go_on(edit self, below: Way, above: Way, lot: marks.Serial) -> Outcome {
 }
 
 test "`again` beats `wander`, which beats `next`, after an old valley or a wild one" {
-  var duet = Duet(2)
+  var duet = Duet(:old(2))
   is_wild = each(false, true)
   if is_wild { _ = duet.go_on(:wander, :wander, lot: 7) }
   before = copy duet
@@ -79,7 +79,8 @@ test "`again` beats `wander`, which beats `next`, after an old valley or a wild 
   :night_fell(told) = duet.go_on(ways[0], ways[1], lot: 8) else panic("no new night")
   expect told == if ways[0] == ways[1] { none } else { winner }
 
-  (depth, mark) = (duet.valley, duet.in_wild?.mark)
+  depth = duet.site.depth()
+  mark: Mark? = if duet.site is :wild(made) { made.mark } else { none }
   match winner {
     :again => expect duet == before
     :wander => expect depth == 2 and mark == Mark(2, 8) and duet.tally == Tally {}
@@ -90,7 +91,7 @@ test "`again` beats `wander`, which beats `next`, after an old valley or a wild 
 }
 
 test "a valley that was made for something else isn't used" {
-  var duet = Duet(2)
+  var duet = Duet(:old(2))
   _ = duet.both(:dawn, :dawn)
   _ = duet.play(:drone, :go(:wander))
   ready = Wild(each(:fresh(3), :marked(Mark(2, 5))), 0)

@@ -21,7 +21,7 @@ test "every note that's typed is heard as that true harmonic, and so is its echo
   some(:play(below)) = command.parse(name) else panic("no drone")
   some(:play(above)) = command.parse("{number}") else panic("no harmonic")
 
-  var pair = Duet(4)
+  var pair = Duet(:old(4))
   expect hear(edit pair, below, above).starts_with(
     "A {name} drone, {hertz} Hz. Its {number}th harmonic rises clear: {hertz * number} Hz."
   )
@@ -31,7 +31,7 @@ test "every note that's typed is heard as that true harmonic, and so is its echo
 }
 
 test "the ice is silent until it breaks" {
-  var pair = Duet(2)
+  var pair = Duet(:old(2))
   for _ in 0..2 {
     expect hear(edit pair, :hum(:low, none), :shape(:eighth)) == """
       A low drone, 120 Hz. Its 8th harmonic rises clear: 960 Hz.
@@ -44,7 +44,7 @@ test "the ice is silent until it breaks" {
 }
 
 test "the echo is heard even when the drone drops away" {
-  var pair = Duet(4)
+  var pair = Duet(:old(4))
   _ = hear(edit pair, :hum(:mid, '3'), :shape(:ninth))
   expect hear(edit pair, :rest('H'), :shape(:ninth)) == """
     Your feet carry you to another place.

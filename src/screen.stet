@@ -4,6 +4,7 @@ import ./duet { Duet, Outcome, Refusal, Tally }
 import ./hearing
 import ./night { Night }
 import ./page { Block }
+import ./sites { Site }
 import ./valleys
 import ./voice { Part }
 
@@ -49,17 +50,21 @@ pub fn report(pair: Duet, part: Part, outcome: Outcome) -> List<Block> {
 }
 
 pub fn arrive(pair: Duet, part: Part) -> List<Block> {
-  valley = pair.lore()
-  place = if pair.in_wild is none {
-    "valley {pair.valley} of {valleys.count}"
-  } else {
-    "a wild valley of depth {pair.valley}"
+  valley = pair.site.lore()
+  var text = "=== {valley.name}, {subtitle(pair.site)} ===\n{valley.arrival}"
+  if pair.site is :wild(made) and made.request is :marked(_) {
+    text.add("\n\nA mark chose this valley.")
   }
 
-  var text = "=== {valley.name}, {place} ===\n{valley.arrival}"
-  if pair.in_wild?.request is some(:marked(_)) { text.add("\n\nA mark chose this valley.") }
   if valley.has_echo { text.add("\n\n{echo_warning}") }
   [Block.words(text)] + look(pair, part)
+}
+
+fn subtitle(site: Site) -> Text {
+  match site {
+    :old(number) => "valley {number} of {valleys.count}"
+    :wild(made) => "a wild valley of depth {made.mark.depth}"
+  }
 }
 
 const echo_warning = """
@@ -90,8 +95,8 @@ pub fn look(pair: Duet, part: Part) -> List<Block> {
 const ways_on = "Type `next` to go on, `again`, or `wander` for a new wild valley of this depth."
 
 fn closing_words(pair: Duet) -> Text {
-  var lines: List<Text> = [verdict(pair.tonight, pair.lore())]
-  if pair.in_wild is some(made) {
+  var lines: List<Text> = [verdict(pair.tonight, pair.site.lore())]
+  if pair.site is :wild(made) {
     mark = made.mark.spelled()
     lines.push("This valley's mark is {mark}. To come back, or to send friends here,")
     lines.push("begin with `drone WORD {mark}` or `overtone WORD {mark}`.")

@@ -9,9 +9,10 @@ import ./voice { Part }
 
 // Two wild valleys may have the same words, and differ in their marks, maps, herds and songs.
 spec fn have_one_heading(a: Duet, b: Duet) -> Bool {
-  a.valley == b.valley and match (a.in_wild, b.in_wild) {
-    (none, none) => true
-    (some(one), some(other)) => one.valley.name == other.valley.name
+  match (a.site, b.site) {
+    (:old(one), :old(other)) => one == other
+    (:wild(one), :wild(other)) => one.mark.depth == other.mark.depth
+      and one.valley.name == other.valley.name
       and one.valley.arrival == other.valley.arrival
       and one.valley.has_echo == other.valley.has_echo
       and (one.request is :marked(_)) == (other.request is :marked(_))

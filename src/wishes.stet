@@ -2,14 +2,14 @@
 import ./valleys
 import ./wild { Request }
 
-pub type Wish = tame(valleys.Number) | wild(Request)
+pub type Wish = old(valleys.Number) | wild(Request)
 
 // This gives way to any other wish.
-pub const no_wish: Wish = :tame(1)
+pub const no_wish: Wish = :old(1)
 
 pub fn Wish.depth(self) -> valleys.Number {
   match self {
-    :tame(depth) | :wild(:fresh(depth)) => depth
+    :old(depth) | :wild(:fresh(depth)) => depth
     :wild(:marked(mark)) => mark.depth
   }
 }
@@ -20,7 +20,7 @@ pub fn combine(one: Wish, other: Wish) -> Wish? {
     (:wild(:marked(_)), :wild(:marked(_))) => if one == other { one } else { none }
     (:wild(:marked(_)), _) => one
     (_, :wild(:marked(_))) => other
-    (:tame(_), :tame(_)) => :tame(max(one.depth(), other.depth()))
+    (:old(_), :old(_)) => :old(max(one.depth(), other.depth()))
     (:wild(:fresh(_)), _) | (_, :wild(:fresh(_))) => :wild(:fresh(max(one.depth(), other.depth())))
   }
 }
