@@ -9,11 +9,14 @@ pub type PlayerId = Int
 
 pub type Denial = seat_taken | has_seen_other_part | marks_differ
 
+// A camp gathers what's asked for until two players have met. From then on it keeps their duet,
+// even while a seat is empty.
+pub type Stage = gathering(Wish) | begun(Duet)
+
 pub type Camp {
-  pub readonly pair: Duet,
+  pub readonly stage: Stage,
   pub readonly singers: Map<Part, PlayerId> = Map(),
   pub readonly askers: Set<Part> = Set(),  // who has asked to trade parts
-  wish: Wish? = wishes.no_wish,  // what's been asked for, until two have met and the duet begins
   witnesses: Map<PlayerId, Part> = Map(),  // who has had each part tonight, even if they've left
 }
   // Until the ending, a player who has had one part can't come to have the other.
@@ -21,16 +24,16 @@ pub type Camp {
     if @singers.get(part) is some(id) { @witnesses.get(id) == part }
   }
   claim every method except [forget_witnesses] {
-    old @pair.tonight.is_over() or every id, part in old @witnesses { @witnesses.get(id) == part }
+    (old self).is_at_ending() or every id, part in old @witnesses { @witnesses.get(id) == part }
   }
   // Once two have met, nobody's wish counts again.
-  claim if @singers.has(:drone) and @singers.has(:overtone) { @wish is none }
-  claim every method { old @wish is not none or @wish is none }
+  claim if @singers.has(:drone) and @singers.has(:overtone) { @stage is :begun(_) }
+  claim every method { old @stage is :gathering(_) or @stage is :begun(_) }
   // A singer comes to have the other part only at an ending, and only if both have asked.
   claim every method {
     every part: Part {
       if (old @singers).get(part) is some(id) and @singers.get(part.other()) == id {
-        (old @askers).has(:drone) and (old @askers).has(:overtone) and old @pair.tonight.is_over()
+        (old @askers).has(:drone) and (old @askers).has(:overtone) and (old self).is_at_ending()
       }
     }
   }
@@ -44,21 +47,32 @@ pub type Camp {
     if @askers.has(part) { @singers.has(:drone) and @singers.has(:overtone) }
   }
 
-// Nobody sees this duet, which is replaced when two players meet.
-pub fn Camp.new() -> Camp { Camp { pair: Duet(:old(1)) } }
+pub fn Camp.new() -> Camp { Camp { stage: :gathering(wishes.first_valley) } }
+
+// Returns none until two have met.
+pub fn Camp.pair(self) -> read Duet? {
+  if @stage is :begun(pair) { pair } else { none }
+}
+
+pub fn Camp.is_at_ending(self) -> Bool {
+  // Claims call this as well as the code, so it has one of its own.
+  claim result == (@pair()?.tonight.is_over() == true)
+
+  @stage is :begun(pair) and pair.tonight.is_over()
+}
 
 // Seats a player, or returns why not. It fails with `wild.Unmade` if the two are to begin in a wild
 // valley that isn't `ready`.
 pub fn Camp.admit(edit self, id: PlayerId, part: Part, wish: Wish, ready: Wild? = none) -> Denial? {
   require @singers.get(part.other()) != id
 
-  claim if fails { wish is :wild(_) or old @wish is some(:wild(_)) }
+  claim if fails { wish is :wild(_) or old @stage is :gathering(:wild(_)) }
 
   // A free seat is denied to nobody else.
   claim (fails or result is none)
     == (not (old @singers).has(part)
-      and (old @pair.tonight.is_over() or (old @witnesses).get(id) != part.other())
-      and not (old @wish is some(:wild(:marked(first)))
+      and ((old self).is_at_ending() or (old @witnesses).get(id) != part.other())
+      and not (old @stage is :gathering(:wild(:marked(first)))
         and wish is :wild(:marked(second))
         and first != second))
   claim if succeeds and result is none {
@@ -70,10 +84,16 @@ pub fn Camp.admit(edit self, id: PlayerId, part: Part, wish: Wish, ready: Wild? 
   claim @singers.get(part.other()) == (old @singers).get(part.other())
 
   // If either gave a mark, the two begin at nightfall in the valley that it names.
-  claim if succeeds and result is none and (old @singers).has(part.other()) {
-    every asked in [old @wish else wishes.no_wish, wish] {
-      if old @wish is not none and asked is :wild(:marked(mark)) {
-        @pair.site is :wild(made) and made.mark == mark and @pair.tonight == made.valley.nightfall()
+  claim if succeeds
+      and result is none
+      and (old @singers).has(part.other())
+      and old @stage is :gathering(earlier) {
+    every asked in [earlier, wish] {
+      if asked is :wild(:marked(mark)) {
+        @stage is :begun(pair)
+          and pair.site is :wild(made)
+          and made.mark == mark
+          and pair.tonight == made.valley.nightfall()
       }
     }
   }
@@ -82,30 +102,20 @@ pub fn Camp.admit(edit self, id: PlayerId, part: Part, wish: Wish, ready: Wild? 
   claim if succeeds
       and result is none
       and (old @singers).is_empty()
-      and old @wish == wishes.no_wish {
-    @wish == wish
+      and old @stage == :gathering(wishes.first_valley) {
+    @stage == :gathering(wish)
   }
 
   // Whoever comes back to a kept night gets that night, whatever they ask for.
-  claim if old @wish is none { succeeds and @pair == old @pair and @wish is none }
+  claim if old @stage is :begun(_) { succeeds and @stage == old @stage }
 
   if @singers.has(part) { return :seat_taken }
-  if @witnesses.get(id) == part.other() and not @pair.tonight.is_over() {
-    return :has_seen_other_part
-  }
+  if @witnesses.get(id) == part.other() and not @is_at_ending() { return :has_seen_other_part }
 
-  if @wish is some(earlier) {
+  if @stage is :gathering(earlier) {
     agreed = wishes.combine(earlier, wish) else return :marks_differ
-    if @singers.has(part.other()) {
-      @pair = match agreed {
-        :old(number) => Duet(:old(number))
-        :wild(request) => Duet(:wild(wild.made_for(request, ready)))
-      }
-
-      @wish = none
-    } else {
-      @wish = agreed
-    }
+    have_met = @singers.has(part.other())
+    @stage = if have_met { :begun(Duet(agreed.site(ready))) } else { :gathering(agreed) }
   }
 
   @singers[part] = id
@@ -115,10 +125,13 @@ pub fn Camp.admit(edit self, id: PlayerId, part: Part, wish: Wish, ready: Wild? 
 
 pub fn Camp.release(edit self, part: Part) {
   // Nobody inherits a choice.
-  claim not @singers.has(part) and not @pair.has_chosen(:drone) and not @pair.has_chosen(:overtone)
+  claim not @singers.has(part)
+  claim if @stage is :begun(pair) {
+    not pair.has_chosen(:drone) and not pair.has_chosen(:overtone)
+  }
 
   @singers.swap_remove(part)
-  @pair.forget_choice()
+  if edit @stage is :begun(pair) { pair.forget_choice() }
   @askers.clear()
 }
 
@@ -134,7 +147,8 @@ pub fn Camp.play(edit self, part: Part, move: Move, ready: Wild?) -> Outcome {
     @askers == old @askers
   }
 
-  outcome = @pair.play(part, move, ready)
+  :begun(pair) = edit @stage else panic("nobody plays until two have met")
+  outcome = pair.play(part, move, ready)
   if outcome is :night_fell(_) {
     @witnesses.retain((id, theirs) => @singers.get(theirs) == id)
     @askers.clear()
@@ -149,7 +163,7 @@ pub fn Camp.ask_to_trade(edit self, part: Part) -> Bool {
 
   claim result == not (old @askers).has(part)
   claim @askers.has(part) and @askers.has(part.other()) == (old @askers).has(part.other())
-  claim identical(@pair, old @pair) and identical(@singers, old @singers)
+  claim identical(@stage, old @stage) and identical(@singers, old @singers)
 
   @askers.add(part)
 }
@@ -160,20 +174,21 @@ pub fn Camp.is_trade_agreed(self) -> Bool { @askers.has(:drone) and @askers.has(
 // would otherwise see the other's drawing.
 pub fn Camp.trade_if_due(edit self) -> Bool {
   claim result
-    == ((old @askers).has(:drone) and (old @askers).has(:overtone) and old @pair.tonight.is_over())
+    == ((old @askers).has(:drone) and (old @askers).has(:overtone) and (old self).is_at_ending())
   claim if result {
-    @askers.is_empty() and every part: Part {
-      @singers.get(part) == (old @singers).get(part.other()) and not @pair.has_chosen(part)
+    @askers.is_empty() and @stage is :begun(pair) and every part: Part {
+      @singers.get(part) == (old @singers).get(part.other()) and not pair.has_chosen(part)
     }
   } else {
     identical(self, old self)
   }
 
   // A trade moves no animal, and changes no count.
-  claim @pair.tonight == old @pair.tonight and @pair.tally == old @pair.tally
-  claim @pair.site == old @pair.site
+  claim @pair()?.tonight == (old self).pair()?.tonight
+  claim @pair()?.tally == (old self).pair()?.tally
+  claim @pair()?.site == (old self).pair()?.site
 
-  if not @is_trade_agreed() or not @pair.tonight.is_over() { return false }
+  if not @is_trade_agreed() or not @is_at_ending() { return false }
 
   below: PlayerId = @singers.get(:drone) else panic("an asker is seated")
   above: PlayerId = @singers.get(:overtone) else panic("an asker is seated")
@@ -182,7 +197,7 @@ pub fn Camp.trade_if_due(edit self) -> Bool {
   @witnesses[above] = :drone
   @witnesses[below] = :overtone
   @askers.clear()
-  @pair.forget_choice()
+  if edit @stage is :begun(pair) { pair.forget_choice() }
   true
 }
 

@@ -96,12 +96,14 @@ pub fn Camps.tell(edit self, edit tx: Tx, id: PlayerId, text: Str) {
 // The only way to send a screen. One part picks both the screen and its reader.
 fn Camps.show_screen(edit self, edit tx: Tx, camp_id: CampId, part: Part, occasion: Occasion) {
   claim (old @camps).get(camp_id) is some(camp)
+    and camp.stage is :begun(pair)
     and camp.singers.get(part) is some(id)
-    and @has_sent(old self, id, screen.compose(camp.pair, part, occasion))
+    and @has_sent(old self, id, screen.compose(pair, part, occasion))
 
   camp = @camps.at(camp_id)
   singer: PlayerId = camp.singers.get(part) else panic("only a filled seat is shown a screen")
-  blocks = screen.compose(camp.pair, part, occasion)
+  :begun(pair) = camp.stage else panic("there's no screen until two have met")
+  blocks = screen.compose(pair, part, occasion)
   @show(edit tx, singer, blocks)
 }
 
@@ -219,7 +221,8 @@ fn Camps.announce(edit self, edit tx: Tx, mover: Seat, outcome: Outcome) {
   claim (old @camps).get(mover.camp) is some(camp) and every part: Part {
     if part == mover.part or outcome is not :held | :refused(_) {
       camp.singers.get(part) is some(id)
-        and @has_queued(old self, id, screen.compose(camp.pair, part, :move(outcome)))
+        and camp.stage is :begun(pair)
+        and @has_queued(old self, id, screen.compose(pair, part, :move(outcome)))
     } else {
       every id: PlayerId {
         camp.singers.get(mover.part) == id or @players.get(id) == (old @players).get(id)
@@ -236,8 +239,8 @@ fn Camps.announce(edit self, edit tx: Tx, mover: Seat, outcome: Outcome) {
 // Whether every camp is in the same night as before, down to each animal, with the same count.
 spec fn Camps.has_nights_of(self, before: Camps) -> Bool {
   every camp_id: CampId {
-    @camps.get(camp_id)?.pair.tonight == before.camps.get(camp_id)?.pair.tonight
-      and @camps.get(camp_id)?.pair.tally == before.camps.get(camp_id)?.pair.tally
+    @camps.get(camp_id)?.pair()?.tonight == before.camps.get(camp_id)?.pair()?.tonight
+      and @camps.get(camp_id)?.pair()?.tally == before.camps.get(camp_id)?.pair()?.tally
   }
 }
 
@@ -257,7 +260,7 @@ pub fn Camps.swap(edit self, edit tx: Tx, id: PlayerId) {
   partner: PlayerId = camp.singers.get(seat.part.other()) else panic("a duet has both singers")
 
   (for_asker, for_partner) = if camp.is_trade_agreed() {
-    agreed = guide.trade_agreed(is_ending: camp.pair.tonight.is_over())
+    agreed = guide.trade_agreed(is_ending: camp.is_at_ending())
     (agreed, agreed)
   } else {
     (guide.offer_made(seat.part.other()), guide.offer_from(seat.part))

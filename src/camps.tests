@@ -130,7 +130,7 @@ test "however seats change hands, nobody is sent both drawings of a night before
 
 fn Camps.part_of(self, id: PlayerId) -> Part? { @players.at(id).seat?.part }
 
-fn Camps.birch(self) -> duet.Duet? { @camps.get(:friends("birch"))?.pair }
+fn Camps.birch(self) -> duet.Duet? { @camps.get(:friends("birch"))?.pair() }
 
 // A trade can come between two players' `swap`s, so these are followed one at a time.
 fn with_single_swaps(visits: [(Guest, Visit)]) -> List<(Guest, Visit)> {

@@ -37,7 +37,7 @@ pub fn parse(line: [u8]) -> Command? {
 }
 
 fn parse_join(part: Part, words: [Str]) -> Command? {
-  if words.is_empty() { return :join(part, none, wishes.no_wish) }
+  if words.is_empty() { return :join(part, none, wishes.first_valley) }
 
   word = try Word.of(words[0])
   if parse_wish(words[1..]) is some(wish) { return :join(part, word, wish) }
@@ -46,7 +46,7 @@ fn parse_join(part: Part, words: [Str]) -> Command? {
 
 fn parse_wish(words: [Str]) -> Wish? {
   match words {
-    [] => wishes.no_wish
+    [] => wishes.first_valley
     ["wild"] => :wild(:fresh(1))
     [depth, "wild"] => :wild(:fresh(try parse_depth(depth)))
     [word] if marks.parse(word) is some(mark) => :wild(:marked(mark))

@@ -1,16 +1,25 @@
 // Where friends ask to begin, and where that takes the two of them.
+import ./sites { Site }
 import ./valleys
-import ./wild { Request }
+import ./wild { Request, Wild }
 
 pub type Wish = old(valleys.Number) | wild(Request)
 
-// This gives way to any other wish.
-pub const no_wish: Wish = :old(1)
+// A player who names no valley asks for this one, which gives way to any other wish.
+pub const first_valley: Wish = :old(1)
 
 pub fn Wish.depth(self) -> valleys.Number {
   match self {
     :old(depth) | :wild(:fresh(depth)) => depth
     :wild(:marked(mark)) => mark.depth
+  }
+}
+
+// Fails with `wild.Unmade` if the wish is for a wild valley that isn't `ready`.
+pub fn Wish.site(self, ready: Wild?) -> Site {
+  match self {
+    :old(number) => :old(number)
+    :wild(request) => :wild(wild.made_for(request, ready))
   }
 }
 
@@ -27,5 +36,5 @@ pub fn combine(one: Wish, other: Wish) -> Wish? {
 
 test "it doesn't matter who asks first" (one: Wish, other: Wish) {
   expect combine(one, other) == combine(other, one)
-  expect combine(one, no_wish) == one and combine(one, one) == one
+  expect combine(one, first_valley) == one and combine(one, one) == one
 }
