@@ -20,12 +20,13 @@ fn send(connection: Str, text: Str) -> Text {
 
 fn receive(connection: Str) -> Text { send(connection, "") }
 
-// Seats ann as the drone and bo as the overtone, and returns what each is shown.
-fn meet(word: Str) -> (Text, Text) {
-  _ = send("ann", "drone {word}\n")
-  _ = receive("bo")  // the welcome
-  for_bo = send("bo", "overtone {word}\n")
-  (receive("ann"), for_bo)
+// Has ann ask for the drone and then bo for the overtone, and returns all that each is sent for it.
+// Both type `words` after their part, unless bo has words of his own.
+fn meet(words: Str, bo_words: Str? = none) -> (Text, Text) {
+  for name in ["ann", "bo"] { _ = receive(name) }  // the welcome, or whatever else is unread
+  waiting = send("ann", "drone {words}\n")
+  for_bo = send("bo", "overtone {bo_words else words}\n")
+  (waiting + receive("ann"), for_bo)
 }
 
 fn both(below: Str, above: Str) -> (Text, Text) {
@@ -36,7 +37,8 @@ fn both(below: Str, above: Str) -> (Text, Text) {
 
 test "a visitor is welcomed, and help shows the pitches that the voice can sing" with scenarios {
   with_server(() => {
-    expect receive("ann").contains("Type `drone` or `overtone`")
+    welcome = receive("ann")
+    expect welcome.contains("Type `drone` or `overtone`") and mark_in(welcome) is none
     expect send("ann", "help\r\n").contains("mid  150 Hz   900  1200  1350  1500  1800")
     expect send("ann", "help\n").contains(each("wander", "drone WORD 4 wild", "drone WORD MARK"))
     expect send("ann", "help\n").contains("swap               offer to trade parts")
@@ -387,24 +389,16 @@ test "after a wild valley, `again` repeats it, `wander` makes another, and `next
 
 test "the final count uses each depth's last night" with scenarios {
   with_server(() => {
-    _ = send("ann", "drone oak 6\n")
-    expect send("bo", "overtone oak\n").contains("Where the Snow Begins")
+    expect meet("oak 6", "oak").1.contains("Where the Snow Begins")
     for move in ["rest", "rest", "dawn", "wander", "rest", "dawn"] { _ = both(move, move) }
     expect both("next", "next").0.contains("0 of 4 came home, in 1 breath.")
   })
 }
 
-// Seats ann and bo, who each add these words to their part, and returns all that each is sent.
-fn meet_asking(below: Str, above: Str) -> (Text, Text) {
-  waiting = send("ann", "drone {below}\n")
-  for_bo = send("bo", "overtone {above}\n")
-  (waiting + receive("ann"), for_bo)
-}
-
 test "a wild valley's mark is shown at its ending, and gives that valley after a restart"
     with scenarios {
   with_server(() => {
-    (land, herd) = meet_asking("birch wild", "birch 3")
+    (land, herd) = meet("birch wild", "birch 3")
     expect land.contains("a wild valley of depth 3") and drawn_in(land).has('~')
     expect not land.contains("a turn late") and not land.contains("A mark chose")
     pitches = herd.lines().filter_map(line => line.cut_text("walks toward").1)
@@ -416,7 +410,7 @@ test "a wild valley's mark is shown at its ending, and gives that valley after a
     kill()
     start([])
     for name in ["ann", "bo"] { close(name) }
-    (land_again, herd_again) = meet_asking("elm {mark}", "elm 6")
+    (land_again, herd_again) = meet("elm {mark}", "elm 6")
     for (now, before) in [(land_again, land), (herd_again, herd)] {
       expect now.contains("A mark chose this valley.") and mark_in(now) is none
       expect arrival_in(now).replace("A mark chose this valley.\r\n\r\n", "") == arrival_in(before)
@@ -431,7 +425,7 @@ test "if either friend asks for wild, both get it, at the deeper depth" with sce
     (one, other, depth) =
       each(("wild", "", 1), ("4 wild", "2", 4), ("2 wild", "5", 5), ("6 wild", "3 wild", 6))
     (below, above) = each((one, other), (other, one))
-    (land, herd) = meet_asking("birch {below}", "birch {above}")
+    (land, herd) = meet("birch {below}", "birch {above}")
     expect [land, herd].all(shown => shown.contains("a wild valley of depth {depth} ==="))
   })
 }
@@ -454,7 +448,7 @@ test "wild valleys differ between camps, and between runs of the server" with sc
 
 test "a second, different mark is refused, and the first friend goes on waiting" with scenarios {
   with_server(() => {
-    (waiting, refused) = meet_asking("ash 5-00000001", "ash {each("5-00000002", "6-00000001")}")
+    (waiting, refused) = meet("ash 5-00000001", "ash {each("5-00000002", "6-00000001")}")
     expect refused.contains("different mark") and mark_in(waiting + refused) is none
     expect waiting.ends_with("who should type `overtone ash`...\r\n\r\n")
 
@@ -505,8 +499,7 @@ test "whoever comes back to a wild night gets that night, whatever valley they a
 test "either friend can ask to begin in a deeper valley" with scenarios {
   with_server(() => {
     (first, second) = each(("4", ""), ("", "4"), ("4", "2"))
-    _ = send("ann", "drone birch {first}\n")
-    expect send("bo", "overtone birch {second}\n").contains("valley 4 of 6")
+    expect meet("birch {first}", "birch {second}").1.contains("valley 4 of 6")
   })
 }
 
@@ -870,7 +863,7 @@ test "a second trade gives each the part that they came with" with scenarios {
 
 test "a trade keeps the count for the way home" with scenarios {
   with_server(() => {
-    _ = meet_asking("oak 5", "oak")
+    _ = meet("oak 5", "oak")
     for move in ["rest", "dawn", "swap", "next", "rest", "rest", "dawn"] { _ = both(move, move) }
     expect both("next", "next").0.contains("0 of 7 came home, in 3 breaths.")
   })
@@ -879,7 +872,7 @@ test "a trade keeps the count for the way home" with scenarios {
 test "a trade keeps the word and the wild valley, and a friend comes back by the new part"
     with scenarios {
   with_server(() => {
-    expect meet_asking("elm 2-00000007", "elm").0.contains("Willow Fold")
+    expect meet("elm 2-00000007", "elm").0.contains("Willow Fold")
     for move in ["dawn", "swap"] { _ = both(move, move) }
     (herd, land) = both("again", "again")
     expect herd.contains("Willow Fold") and land.contains("Willow Fold")
@@ -1010,12 +1003,24 @@ test "however a player's part ends, they then have 15 silent minutes, and no mor
   })
 }
 
-// `simulate` runs these many times, with the server's tasks in different orders.
+// Sends each line at once, and returns all that each sender is then sent. `simulate` runs the
+// test many times, with the server's tasks in different orders.
+fn race(lines: [(Str, Str)]) -> List<Text> {
+  first = simulate(only: [], () => tasks.map(lines, ((name, line)) => send(name, "{line}\n")))
+  List.filled_by(lines.size, i => first[i] + receive(lines[i].0))
+}
+
 test "players who arrive at once are paired, and no seat is given twice" with scenarios {
   with_server(() => {
-    lines = ["drone", "drone", "overtone", "overtone", "drone oak", "drone oak", "overtone oak"]
-    first = simulate(only: [], () => tasks.map_index(7, i => send("p{i}", "{lines[i]}\n")))
-    seen = List.filled_by(7, i => first[i] + receive("p{i}"))
+    seen = race([
+      ("ann", "drone"),
+      ("bo", "drone"),
+      ("cy", "overtone"),
+      ("di", "overtone"),
+      ("ed", "drone oak"),
+      ("flo", "drone oak"),
+      ("gus", "overtone oak"),
+    ])
     expect seen.count(text => text.contains("You are the DRONE")) == 3
     expect seen.count(text => text.contains("You are the OVERTONE")) == 3
     expect seen[4..6].count(text => text.contains("already singing")) == 1
@@ -1025,19 +1030,10 @@ test "players who arrive at once are paired, and no seat is given twice" with sc
 test "choices that arrive at once make exactly one breath" with scenarios {
   with_server(() => {
     _ = meet("")
-    moves = [("ann", "mid\n"), ("bo", "8\n")]
-    first = simulate(only: [], () => tasks.map(moves, ((name, line)) => send(name, line)))
-    for i, (name, _) in moves {
-      seen = first[i] + receive(name)
+    for seen in race([("ann", "mid"), ("bo", "8")]) {
       expect seen.count("The ewe bleats") == 1 and seen.contains("Breath 2")
     }
   })
-}
-
-// Sends each line at once, and returns all that each sender is then sent.
-fn race(lines: [(Str, Str)]) -> List<Text> {
-  first = simulate(only: [], () => tasks.map(lines, ((name, line)) => send(name, "{line}\n")))
-  List.filled_by(lines.size, i => first[i] + receive(lines[i].0))
 }
 
 test "friends who arrive at once with marks get one valley, whose mark they both gave"
