@@ -3,36 +3,13 @@ import sockets
 import tasks
 import server/scenarios { checkpoint, close, kill, send_sigterm, start, wait, write_bytes }
 import ./command
-import ./guide
 import ./marks
 import ./valleys
 import ./voice
 import ./wild
-
-fn with_server(scenario: fn()) {
-  scenarios.run(main, settings: ["--listen", "127.0.0.1:8090"], scenario)
-}
-
-// Sends text on the named connection, which stays open, and returns what arrives within a second.
-fn send(connection: Str, text: Str) -> Text {
-  write_bytes(connection, text, 1s).bytes().utf8_lossy()
-}
-
-fn receive(connection: Str) -> Text { send(connection, "") }
-
-// Has ann ask for the drone and then bo for the overtone, and returns all that each is sent for it.
-// Both type `words` after their part, unless bo has words of his own.
-fn meet(words: Str, bo_words: Str? = none) -> (Text, Text) {
-  for name in ["ann", "bo"] { _ = receive(name) }  // the welcome, or whatever else is unread
-  waiting = send("ann", "drone {words}\n")
-  for_bo = send("bo", "overtone {bo_words else words}\n")
-  (waiting + receive("ann"), for_bo)
-}
-
-fn both(below: Str, above: Str) -> (Text, Text) {
-  _ = send("ann", "{below}\n")
-  for_bo = send("bo", "{above}\n")
-  (receive("ann"), for_bo)
+import ./scenes/helpers {
+  arrival_in, both, drawn_in, end_wild_night, expect_own_drawings, expect_traded, mark_in, meet,
+  old_song_lines, receive, send, with_server,
 }
 
 test "a visitor is welcomed, and help shows the pitches that the voice can sing" with scenarios {
@@ -217,19 +194,6 @@ test "the server exits with 2 if it has no options, and with 1 if its port is ta
   })
 }
 
-// What the two players type, in each breath of a valley's old song.
-fn old_song_lines(valley: valleys.Valley) -> List<(Text, Text)> {
-  var lines = List<(Text, Text)>()
-  for verse in valley.old_song {
-    (drone, harmonic) = voice.ways_to_sing(verse.pitch)[0]
-    for stone in verse.stones.chars {
-      lines.push((if stone == '-' { "rest" } else { "{drone.name} {stone}" }, "{harmonic.number}"))
-    }
-  }
-
-  lines
-}
-
 test "two players can bring every animal home, in every valley" with scenarios {
   with_server(() => {
     _ = meet("")
@@ -325,23 +289,6 @@ test "after an old valley, both are told which choice won, if they differed" wit
     }
   })
 }
-
-// The first word in a text that has the form of a mark.
-fn mark_in(text: Str) -> Text? {
-  words = text.words().map(word => word.trim_chars(ascii_set("`.,")))
-  words.first_where(word => word.size == 10 and word[1] == '-' and word[2..].to_u64() is not none)
-}
-
-// Gives the night up, and returns the mark that both are shown.
-fn end_wild_night() -> Text {
-  (for_ann, for_bo) = both("dawn", "dawn")
-  expect for_ann.cut_text("You pull").1 == for_bo.cut_text("You pull").1
-  expect for_bo.contains("your two drawings lie one over the other")
-  mark_in(for_bo) else panic("the ending has no mark")
-}
-
-// What a player was shown, from the valley's heading on.
-fn arrival_in(text: Str) -> Str { text.cut_text("===").1 else panic("no heading") }
 
 test "strangers can wander after an ending, and not before" with scenarios {
   with_server(() => {
@@ -501,20 +448,6 @@ test "either friend can ask to begin in a deeper valley" with scenarios {
     (first, second) = each(("4", ""), ("", "4"), ("4", "2"))
     expect meet("birch {first}", "birch {second}").1.contains("valley 4 of 6")
   })
-}
-
-// The characters inside the frames of the drawings that a player was sent.
-fn drawn_in(text: Str) -> Set<u8> {
-  rows = text.lines().filter(line => line.contains("|"))
-  expect not rows.is_empty()
-  Set.of(rows.flat_map(row => copy row.cut('|').1?.cut('|').0.bytes else []))
-}
-
-fn expect_own_drawings(for_drone: Str, for_overtone: Str) {
-  expect Set.of(" .#~*O[]()H1234".bytes).has_all(drawn_in(for_drone))
-  expect drawn_in(for_drone).has('[') and not for_drone.contains(" Hz: ")
-  expect Set.of(" .EGYCMFR".bytes).has_all(drawn_in(for_overtone))
-  expect for_overtone.contains("walks toward") and not for_overtone.lower_ascii().contains("crack")
 }
 
 test "each screen of each valley is the player's own, also on looking and on coming back"
@@ -796,16 +729,6 @@ test "with no part or no partner, `swap` is answered as `look` is, and makes no 
     expect not send("bo", "overtone {word}\n").contains("offer")
     expect_offer("bo", :overtone, "ann")
   })
-}
-
-// Checks that each was just given this part, with its introduction and then what `look` shows.
-fn expect_traded(for_drone: Str, for_overtone: Str) {
-  ending = send("ann", "look\n")
-  expect ending.starts_with("--- The fog lifts")
-  for (shown, part) in [(for_drone, voice.Part.drone), (for_overtone, voice.Part.overtone)] {
-    expect shown.count("You are the ") == 1
-    expect shown.ends_with("{guide.introduction(part).replace("\n", "\r\n")}\r\n\r\n{ending}")
-  }
 }
 
 test "a pair trade parts at an ending, and each then sees and sings the other's" with scenarios {
