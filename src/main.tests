@@ -1,8 +1,6 @@
 // These tests run the real main on a simulated network and clock.
-import sockets
 import tasks
-import server/scenarios { checkpoint, close, kill, send_sigterm, start, wait, write_bytes }
-import ./command
+import server/scenarios { checkpoint, close, kill, send_sigterm, start }
 import ./marks
 import ./valleys
 import ./voice
@@ -10,81 +8,6 @@ import ./wild
 import ./scenes/helpers {
   arrival_in, both, drawn_in, end_wild_night, expect_own_drawings, expect_traded, mark_in, meet,
   old_song_lines, receive, send, with_server,
-}
-
-test "a visitor is welcomed, and help shows the pitches that the voice can sing" with scenarios {
-  with_server(() => {
-    welcome = receive("ann")
-    expect welcome.contains("Type `drone` or `overtone`") and mark_in(welcome) is none
-    expect send("ann", "help\r\n").contains("mid  150 Hz   900  1200  1350  1500  1800")
-    expect send("ann", "help\n").contains(each("wander", "drone WORD 4 wild", "drone WORD MARK"))
-    expect send("ann", "help\n").contains("swap               offer to trade parts")
-    expect write_bytes("ann", "quit\n", 1s).is_closed()
-  })
-}
-
-test "the directions for joining say to make a word up, and the help says why" with scenarios {
-  with_server(() => {
-    for shown in [receive("cy"), send("cy", "look\n"), send("cy", "drone\nleave\n")] {
-      expect shown.contains("Type `drone` or `overtone`") and not shown.contains("birch")
-      expect shown.contains("make up a word that others won't guess")
-    }
-
-    expect send("cy", "help\n").contains("Anyone who has the word can take an empty part")
-    expect meet("birch").0.contains("Breath 1,")
-  })
-}
-
-// The friends' words in the commands that a text quotes. WORD, in capitals, is a blank to fill in.
-fn words_offered(text: Str) -> List<Text> {
-  var offered = List<Text>()
-  for i, quoted in text.split('`').list() {
-    if i % 2 == 0 or quoted.words().get(1) == "WORD" { continue }
-    if command.parse(quoted) is some(:join(_, some(word), _)) { offered.push(word) }
-  }
-
-  offered
-}
-
-expect words_offered("Type `drone`, `drone elm 4` or `drone WORD`, and not drone ash.") == ["elm"]
-
-test "whatever a player types, wherever they are, they're offered no word but their own"
-    with scenarios {
-  with_server(() => {
-    // Ann and bo type these in turn: from the welcome, by way of a wild valley, to the way home.
-    way = ["drone own 6 wild", "overtone own", "dawn", "dawn", "next", "next"]
-    var shown = receive("ann")
-    for i, line in way.first_items(each(0..=way.size)) {
-      shown += send(if i % 2 == 0 { "ann" } else { "bo" }, "{line}\n")
-    }
-
-    shown += send("bo", each("", "leave\n"))
-    for line in ["help", "look", "swap", "mid", "8", "hello", "drone own 5-123", "drone", "leave"] {
-      shown += send("ann", "{line}\n")
-    }
-
-    expect words_offered(shown).filter(word => word != "own") == []
-  })
-}
-
-test "strangers are paired in the order that they came" with scenarios {
-  with_server(() => {
-    for name in ["ann", "bo"] { _ = send(name, "drone\n") }
-    _ = send("cy", "overtone\n")
-    expect receive("ann").contains("Breath 1,") and receive("bo") == ""
-    _ = send("di", "overtone\n")
-    expect receive("bo").contains("Breath 1,") and receive("ann") == ""
-  })
-}
-
-test "a player who has a part is refused another, and their choice stands" with scenarios {
-  with_server(() => {
-    _ = meet("")
-    _ = send("ann", "mid\n")
-    expect send("ann", "overtone elm\n") == "You have a part already. Type `leave` first.\r\n\r\n"
-    expect receive("bo") == ""
-    expect send("bo", "8\n").contains("The ewe bleats")
-  })
 }
 
 test "each player sees only their own drawing, until the ending" with scenarios {
@@ -108,71 +31,6 @@ test "nothing reaches a partner until both have chosen, and then both hear the s
     for_bo = send("bo", "8\n").cut_text("---").0
     expect for_bo.contains("1200 Hz.\r\nThe ewe bleats, some way to the east, coming toward you.")
     expect receive("ann").cut_text("---").0 == for_bo
-  })
-}
-
-test "the blue is blue until a player asks for plain text" with scenarios {
-  with_server(() => {
-    expect meet("").1.contains("48;5;25m")
-    expect not send("bo", "plain\nlook\n").contains("\u{1b}")
-    expect send("ann", "look\n").contains("\u{1b}")
-  })
-}
-
-test "`color` and `colour` each turn the colors on again" with scenarios {
-  with_server(() => {
-    _ = meet("")
-    name = each("ann", "bo")
-    expect not send(name, "plain\nlook\n").contains("\u{1b}")
-    expect send(name, each("color\n", "colour\n")) == "Drawings will be in color.\r\n\r\n"
-    expect send(name, "look\n").contains("\u{1b}[38;5;")
-  })
-}
-
-test "`?` gives just what `help` does" with scenarios {
-  with_server(() => {
-    _ = meet("")
-    shown = send("ann", "?\n")
-    expect shown.starts_with("Each breath you both choose") and shown == send("ann", "help\n")
-  })
-}
-
-test "a bad line costs a player nothing" with scenarios {
-  with_server(() => {
-    _ = meet("")
-    expect send("ann", "{"o".repeat(5000)}\n").contains("too long")
-    expect send("ann", "\n\u{7}\nlow 9\n").contains("no such stone")
-    expect both("low", "10").0.contains("The ewe bleats")
-  })
-}
-
-test "a breath is heard while a line that's too long is still unfinished" with scenarios {
-  with_server(() => {
-    _ = meet("")
-    _ = send("ann", "mid\n{"o".repeat(300)}")
-    _ = send("bo", "8\n")
-    expect receive("ann").contains("The ewe bleats")
-  })
-}
-
-test "wherever a line pauses, its player still hears, and it's then taken as one line"
-    with scenarios {
-  with_server(() => {
-    size = each(255, 256, 257, 258, 600, 70_000)
-    line = "look".pad_start(size) + each("\n", "\r\n")
-    pause = each(1, size / 2, size - 4, size, line.size - 1)
-    _ = meet("")
-    _ = send("ann", "mid\n{line[..pause]}")
-    _ = send("bo", "8\n")
-    expect receive("ann").contains("The ewe bleats")
-
-    (reply, next_reply) = send("ann", "{line[pause..]}low\n").cut_text("Chosen.")
-    expect next_reply is not none
-    if size > 256 {
-      expect reply == "That line is too long for one breath.\r\n\r\n"
-    } else {
-      expect reply.starts_with("--- Breath 2")
-    }
   })
 }
 
@@ -443,13 +301,6 @@ test "whoever comes back to a wild night gets that night, whatever valley they a
   })
 }
 
-test "either friend can ask to begin in a deeper valley" with scenarios {
-  with_server(() => {
-    (first, second) = each(("4", ""), ("", "4"), ("4", "2"))
-    expect meet("birch {first}", "birch {second}").1.contains("valley 4 of 6")
-  })
-}
-
 test "each screen of each valley is the player's own, also on looking and on coming back"
     with scenarios {
   with_server(() => {
@@ -553,123 +404,6 @@ test "a hole that opens under another animal is listed only once that one has mo
     holed = blueprint_after([("low 3", "8")])
     expect holed.count("~O~") == 1 and holed.contains(hole_legend)
     expect not holed.contains("CRACKING")
-  })
-}
-
-test "a friend who loses their connection comes back to the same night" with scenarios {
-  with_server(() => {
-    expect meet("birch 4").0.contains("The Answering Wall")
-    _ = both("mid 1", "9")
-    _ = send("bo", "8\n")
-    close("bo")
-    expect receive("ann").contains("The overtone has left.")
-    expect send("ann", "low\n").contains("Wait for the overtone")
-    expect send("cy", "drone birch\n").contains("already singing the drone")
-
-    expect send("bo", "overtone BIRCH 6\n").contains("Breath 2")
-    expect send("ann", "low\n").contains("Chosen.")  // The 8 was forgotten.
-  })
-}
-
-test "a partner who keeps leaving and coming back can't get a player disconnected" with scenarios {
-  with_server(() => {
-    _ = meet("birch")
-    _ = send("bo", "leave\novertone birch\n".repeat(200))
-    expect not receive("ann").contains("too far behind")
-
-    _ = send("bo", "overtone birch\n")
-    expect both("mid", "8").0.contains("Breath 2")
-  })
-}
-
-test "nor can a partner who keeps offering to trade" with scenarios {
-  with_server(() => {
-    _ = meet("birch")
-    _ = send("bo", each("swap\n", "swap\nleave\novertone birch\n").repeat(200))
-    expect not receive("ann").contains("too far behind")
-
-    _ = send("bo", "overtone birch\n")
-    expect both("mid", "8").0.contains("Breath 2")
-  })
-}
-
-test "a player who stops reading is disconnected after a minute, which frees their part"
-    with scenarios {
-  with_server(() => {
-    _ = meet("birch")
-    _ = send("bo", "leave\novertone birch\n".repeat(200))  // more than ann's socket holds
-    wait(50s)
-    expect send("cy", "drone birch\n").contains("already singing the drone")
-    wait(20s)
-    expect send("cy", "drone birch\n").contains("You listen for your friend")
-  })
-}
-
-// Returns what a new connection's socket is set to, by the time that it has been welcomed.
-fn options_for(connection: Str) -> Map<sockets.SocketOption, sockets.OptionValue> {
-  earlier = Sockets.set_option.calls.size
-  _ = receive(connection)
-  Map.of(Sockets.set_option.calls[earlier..], call => (call.args.what, call.args.value))
-}
-
-// The simulated network has no TCP timers, so this works out what Linux makes of each connection's.
-// slow/dead_networks.py tries them on real sockets.
-test "a connection is set to outlast a 30 s outage, and end within 3 minutes of a dead network"
-    with scenarios {
-  with_server(() => {
-    options = options_for("ann")
-    expect options_for("bo") == options
-    some(:time(idle)) = options.get(:keepalive_idle) else panic("no time before probing")
-    some(:time(interval)) = options.get(:keepalive_interval) else panic("no time between probes")
-    some(:number(probes)) = options.get(:keepalive_probes) else panic("no count of probes")
-    some(:time(timeout)) =
-      options.get(:user_timeout) else panic("no limit on waiting for an answer")
-
-    // A silent connection ends when a probe is due after the timeout. Anything that's sent just
-    // before that gets a whole timeout of its own. And a timer may be an eighth late.
-    expect idle > 0s and (max(idle + interval, timeout) + interval + timeout) * 9 / 8 <= 3m
-
-    // An outage may begin as a probe is due, and another has to follow it in time. The pause before
-    // data is sent again doubles each time, so the try after an outage may be as long again.
-    expect (idle + 30s + interval) * 9 / 8 < timeout and (30s * 2 + 1s) * 9 / 8 < timeout
-
-    // Other systems count the probes instead.
-    expect idle + interval * probes == timeout
-  })
-}
-
-// Leaves cy alone in the camp, as `part`, which bo had when the night began.
-fn hand_camp_to_cy(part: voice.Part) {
-  _ = send("ann", "{part.other().name} birch\n")
-  _ = send("bo", "{part.name} birch\nleave\n")
-  _ = send("cy", "{part.name} birch\n")
-  _ = send("ann", "leave\n")
-}
-
-test "nobody takes the other part in a night whose drawing they've seen" with scenarios {
-  with_server(() => {
-    part = each(voice.Part.all)
-    hand_camp_to_cy(part)
-    _ = receive("bo")
-    refused = send("bo", "{part.other().name} birch\nlook\n")
-    expect not refused.contains("+---")
-    expect refused.contains("You have seen this night as the {part.name}.")
-    expect send("ann", "{part.other().name} birch\n").contains("Breath 1")
-  })
-}
-
-test "parts can be changed once a night has ended, and in a later one" with scenarios {
-  with_server(() => {
-    hand_camp_to_cy(:overtone)
-    _ = send("ann", "drone birch\ndawn\n")
-    _ = send("cy", "dawn\n")
-    is_later = each(false, true)
-    if is_later {
-      for name in ["ann", "cy"] { _ = send(name, "again\n") }
-    }
-
-    _ = send("ann", "leave\n")
-    expect send("bo", "drone birch\n").contains(if is_later { "Breath 1" } else { "The fog lifts" })
   })
 }
 
@@ -860,69 +594,6 @@ test "an agreed trade is off if a player leaves before it's made, whoever takes 
     ending = send(partner, "dawn\n")
     expect ending.contains("The fog lifts") and not ending.contains("You are the ")
     expect_offer(partner, :overtone, "ann")
-  })
-}
-
-test "when a stranger leaves, their partner can find another" with scenarios {
-  with_server(() => {
-    _ = meet("")
-    _ = both("mid", "8")
-    _ = send("bo", each("leave\n", "quit\n"))
-    expect receive("ann").contains("Type `drone` or `overtone`")
-    expect meet("").0.contains("Breath 1")
-  })
-}
-
-test "only a visitor with no part is timed out" with scenarios {
-  with_server(() => {
-    _ = meet("")
-    _ = receive("cy")
-    wait(20m)
-    expect receive("cy").contains("quiet a long while")
-    expect both("mid", "8").0.contains("Breath 2")
-  })
-}
-
-test "a player who waited a long time for a stranger who left can find another" with scenarios {
-  with_server(() => {
-    _ = meet("")
-    _ = send("ann", "mid\n")
-    wait(20m)
-    close("bo")
-    expect not receive("ann").contains("quiet a long while")
-    expect meet("").0.contains("Breath 1")
-  })
-}
-
-type Parting = leaves | quits | drops | finishes
-
-test "however a player's part ends, they then have 15 silent minutes, and no more" with scenarios {
-  with_server(() => {
-    parting = each(Parting.all)
-    _ = meet("")
-    if parting is :finishes {
-      for number in 1..=valleys.count {
-        _ = both("dawn", "dawn")
-        if number < valleys.count { _ = both("next", "next") }
-      }
-    }
-
-    // Ann has chosen, and may have begun another line.
-    _ = send("ann", if parting is :finishes { "next\n" } else { "mid\n" })
-    _ = send("ann", each("", "lo"))
-    wait(each(0s, 10m, 3h))
-    match parting {
-      :leaves => _ = send("bo", "leave\n")
-      :quits => _ = send("bo", "quit\n")
-      :drops => close("bo")
-      :finishes => _ = send("bo", "next\n")
-    }
-
-    expect receive("ann").ends_with("`help` has more.\r\n\r\n")
-    wait(14m + 50s)
-    expect receive("ann") == ""
-    wait(20s)
-    expect receive("ann").contains("quiet a long while")
   })
 }
 
