@@ -2,7 +2,7 @@
 // would. Nothing calls this code.
 import ./duet { Duet, Move }
 import ./valleys
-import ./voice
+import ./voice { Sound }
 
 claim every number: valleys.Number { cleared_valleys.has(number) }
 
@@ -12,9 +12,9 @@ fn is_cleared(number: valleys.Number) -> Bool {
   valley = valleys.numbered(number)
   var pair = Duet(:old(number))
   for verse in valley.old_song {
-    (drone, harmonic) = voice.ways_to_sing(verse.pitch).first() else return false
-    for stone in verse.stones.bytes {
-      below: Move = if stone == '-' { :rest(none) } else { :hum(drone, stone) }
+    some(:full(drone, harmonic)) = Sound.at_pitch(verse.pitch) else return false
+    for cue in verse.cues {
+      below: Move = if cue is :sing(stone) { :hum(drone, stone) } else { :rest(none) }
       _ = pair.play(:drone, below)
       if pair.play(:overtone, :shape(harmonic)) is not :breathed(_) { return false }
     }

@@ -1,4 +1,5 @@
 import ./night { Call }
+import ./plain_singing { sound_of }
 import ./valleys
 
 // Sings the same overtone from home for some breaths.
@@ -124,9 +125,8 @@ const crowding_song: List<(Int, u8)> = [
 test "the blue shows all four animals when they've been called to one spot" {
   var tonight = valleys.numbered(6).nightfall()
   for (pitch, label) in crowding_song {
-    (drone, harmonic) = voice.ways_to_sing(pitch)[0]
     from = tonight.land.stone(label) else panic("no stone")
-    _ = tonight.breathe(Call { sound: :full(drone, harmonic), from })
+    _ = tonight.breathe(Call { sound: sound_of(pitch), from })
   }
 
   expect shown(tonight, :overtone).contains("RY+ is RYMF, all on one spot")

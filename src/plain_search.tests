@@ -1,12 +1,7 @@
 // A slow, plain search for dead ends, on real nights. It shares nothing with survey.stet.
 import ./land { Spot }
 import ./night { Call, Night }
-import ./voice { Sound }
-
-pub fn sound_of(pitch: Int) -> Sound {
-  (drone, harmonic) = voice.ways_to_sing(pitch).first() else panic("nobody can sing {pitch} Hz")
-  :full(drone, harmonic)
-}
+import ./plain_singing { sound_of }
 
 // All that matters to how the animals of one pitch will move from now on.
 pub data Position { spots: List<Spot>, echo: Spot? }

@@ -3,7 +3,7 @@
 import ./animal { Animal }
 import ./land { Land, Spot }
 import ./night { Call, Night }
-import ./valleys { Verse }
+import ./songs { Cue, Verse }
 import ./voice { Sound }
 
 const spot_count = land.width * land.height
@@ -45,6 +45,10 @@ const any_pitch = voice.pitch_of(:low, :sixth)
 fn Survey.call_of(self, choice: Choice) -> Call {
   if choice == resting { return Call { sound: :silence, from: @start.stance } }
   Call { sound: any_sound, from: @start.land.stones[choice - from_home].spot }
+}
+
+fn Survey.cue_of(self, choice: Choice) -> Cue {
+  if choice == resting { :rest } else { :sing(@start.land.stones[choice - from_home].label) }
 }
 
 fn Survey.work_out_step(self, place: Place, echoed: Choice, choice: Choice) -> Step {
@@ -141,14 +145,14 @@ fn Survey.chart(edit self, first: Position) -> List<Finding>? {
 // Returns a shortest way to bring a pitch's animals home. Returns none if there's none, or if some
 // mistake short of a loss would leave none.
 pub fn Survey.verse_for(edit self, pitch: Int) -> Verse? {
-  var here = @first_position(pitch), stones = ""
+  var here = @first_position(pitch), cues = List<Cue>()
   findings = try @chart(here)
   while findings[here.index()] is :sing(choice) {
-    stones.push(if choice == resting { '-' } else { @start.land.stones[choice - from_home].label })
+    cues.push(@cue_of(choice))
     here = @after(here, choice) else panic("a way home loses nobody")
   }
 
-  Verse { pitch, stones }
+  Verse { pitch, cues }
 }
 
 // Whether a pitch's animals can all be brought in by resting and singing at home.

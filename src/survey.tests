@@ -1,13 +1,14 @@
 import ./plain_search
+import ./plain_singing { after_song }
 import ./valleys
 
 // Returns the verse for a ewe, on a map that's filled out with cliffs.
-fn verse_on(rows: [Str]) -> Text? {
+fn verse_on(rows: [Str]) -> Verse? {
   var map: List<Text> = rows.map(row => row.pad_end(land.width, '#'))
   map.grow_to(land.height, "#".repeat(land.width))
   spot = land.find_mark(map, 'E') else panic("the map has no ewe")
   var survey = Survey(Night(Land.from_map(map), [Animal { kind: :ewe, pitch: 1200, spot }], false))
-  survey.verse_for(1200)?.stones
+  survey.verse_for(1200)
 }
 
 test "each old valley has a verse for each pitch, which works, and is no longer than the old one" {
@@ -15,25 +16,20 @@ test "each old valley has a verse for each pitch, which works, and is no longer 
   var tonight = valley.nightfall(), survey = Survey(tonight)
   for old_verse in valley.old_song {
     verse = survey.verse_for(old_verse.pitch) else panic("no verse")
-    expect verse.stones.size <= old_verse.stones.size
-
-    for label in verse.stones.bytes {
-      from = tonight.land.stone(label)
-      sound: Sound = if from is none { :silence } else { plain_search.sound_of(verse.pitch) }
-      _ = tonight.breathe(Call { sound, from: from else tonight.stance })
-    }
+    expect verse.cues.size <= old_verse.cues.size
+    tonight = after_song(tonight, [verse])
   }
 
   expect tonight.count(:safe) == tonight.herd.size
 }
 
 test "an animal that can't get home has no verse" {
-  expect verse_on(["H...E"]) == "HH"
+  expect verse_on(["H...E"]) == Verse(1200, "HH")
   expect verse_on(each(["H.#.E"], ["H.~~E"])) is none
 }
 
 test "nor has one that could be called into a trap" {
-  expect verse_on(["H...E..", "######.", "###...."]) == "HH"
+  expect verse_on(["H...E..", "######.", "###...."]) == Verse(1200, "HH")
   expect verse_on(["H...E..", "######.", "###...1"]) is none
 }
 

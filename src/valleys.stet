@@ -2,10 +2,7 @@
 import ./animal { Animal, Kind }
 import ./land { Land }
 import ./night { Night }
-
-// Part of a song. Each mark in `stones` is a breath: the stone to sing `pitch` from, or `-` to
-// rest.
-pub data Verse { pitch: Int, stones: Text }
+import ./songs { Verse }
 
 pub data Valley {
   name: Text,
@@ -39,7 +36,7 @@ pub data Lore { name: Text, arrival: Text, has_echo: Bool, old_song_breaths: Int
 
 pub fn Valley.lore(self) -> Lore {
   Valley { name, arrival, has_echo, old_song, .. } = self
-  Lore { name, arrival, has_echo, old_song_breaths: old_song.sum(verse => verse.stones.size) }
+  Lore { name, arrival, has_echo, old_song_breaths: songs.breaths_in(old_song) }
 }
 
 pub fn lore_of(number: Number) -> Lore { all[number - 1].lore() }
@@ -58,7 +55,7 @@ const all: List<Valley> = [
       "###...G.....###",
     ],
     strays: [(:ewe, 1200), (:goat, 1620)],
-    old_song: [Verse { pitch: 1200, stones: "H1HHHH" }, Verse { pitch: 1620, stones: "HHH" }],
+    old_song: [Verse(1200, "H1HHHH"), Verse(1620, "HHH")],
   },
   Valley {
     name: "Larch Lake",
@@ -73,7 +70,7 @@ const all: List<Valley> = [
       "##..........4##",
     ],
     strays: [(:yak, 960), (:goat, 1500)],
-    old_song: [Verse { pitch: 960, stones: "H1H11HH" }, Verse { pitch: 1500, stones: "H1H11HH" }],
+    old_song: [Verse(960, "H1H11HH"), Verse(1500, "H1H11HH")],
   },
   Valley {
     name: "The Slow River",
@@ -88,7 +85,7 @@ const all: List<Valley> = [
       "#....~~~~.4...#",
     ],
     strays: [(:camel, 1500), (:mare, 1080), (:foal, 1080)],
-    old_song: [Verse { pitch: 1500, stones: "2HH" }, Verse { pitch: 1080, stones: "1111HHH" }],
+    old_song: [Verse(1500, "2HH"), Verse(1080, "1111HHH")],
   },
   Valley {
     name: "The Answering Wall",
@@ -104,7 +101,7 @@ const all: List<Valley> = [
       "###.H.#.....###",
     ],
     strays: [(:reindeer, 1440), (:yak, 1350)],
-    old_song: [Verse { pitch: 1440, stones: "1H3-1HH" }, Verse { pitch: 1350, stones: "3-1HH" }],
+    old_song: [Verse(1440, "1H3-1HH"), Verse(1350, "3-1HH")],
   },
   Valley {
     name: "Two Eyes",
@@ -120,11 +117,7 @@ const all: List<Valley> = [
       "###..H..3...###",
     ],
     strays: [(:ewe, 1200), (:camel, 1080), (:goat, 1800)],
-    old_song: [
-      Verse { pitch: 1200, stones: "1H3HH" },
-      Verse { pitch: 1080, stones: "1H3HH" },
-      Verse { pitch: 1800, stones: "H1HH" },
-    ],
+    old_song: [Verse(1200, "1H3HH"), Verse(1080, "1H3HH"), Verse(1800, "H1HH")],
   },
   Valley {
     name: "Where the Snow Begins",
@@ -140,10 +133,6 @@ const all: List<Valley> = [
       "##.H......#...4",
     ],
     strays: [(:reindeer, 1440), (:yak, 1200), (:mare, 1800), (:foal, 1800)],
-    old_song: [
-      Verse { pitch: 1440, stones: "HH2H" },
-      Verse { pitch: 1200, stones: "H2-HHH" },
-      Verse { pitch: 1800, stones: "H24HHH" },
-    ],
+    old_song: [Verse(1440, "HH2H"), Verse(1200, "H2-HHH"), Verse(1800, "H24HHH")],
   },
 ]

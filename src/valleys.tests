@@ -1,5 +1,5 @@
-import ./night { Call }
-import ./plain_search { Position, dead_ends, sound_of }
+import ./plain_search { Position, dead_ends }
+import ./plain_singing { after_song }
 import ./voice { Drone, Harmonic }
 
 fn any_valley() -> read Valley { numbered(each(1..=count)) }
@@ -8,18 +8,7 @@ test "every valley's old song brings every animal home, on its last breath" {
   expect all.size == count
 
   valley = any_valley()
-  var tonight = valley.nightfall()
-  for verse in valley.old_song {
-    for label in verse.stones.bytes {
-      expect not tonight.is_over()
-      _ = tonight.breathe(match tonight.land.stone(label) {
-        some(from) => Call { sound: sound_of(verse.pitch), from }
-        none => Call { sound: :silence, from: tonight.stance }
-      })
-    }
-  }
-
-  expect tonight.count(:safe) == valley.strays.size
+  expect after_song(valley.nightfall(), valley.old_song).count(:safe) == valley.strays.size
 }
 
 test "no valley can be cleared by a player who never changes their note" {

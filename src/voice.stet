@@ -61,8 +61,15 @@ pub fn ways_to_sing(pitch: Int) -> List<(Drone, Harmonic)> {
   ways
 }
 
+// One of the sounds that have this pitch, if any does. To an animal they're all the same.
+pub fn Sound.at_pitch(pitch: Int) -> Sound? {
+  (drone, harmonic) = try ways_to_sing(pitch).first()
+  :full(drone, harmonic)
+}
+
 expect blend(:mid, :eighth).pitch() == 1200
 expect blend(:mid, none) == :bare(:mid)
 expect blend(none, :eighth) == :silence
 expect ways_to_sing(1200) == [(:low, :tenth), (:mid, :eighth)]
 expect ways_to_sing(1000).is_empty()
+expect Sound.at_pitch(1200) == :full(:low, :tenth) and Sound.at_pitch(1000) is none

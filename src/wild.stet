@@ -6,9 +6,10 @@ import random { Rng }
 import ./animal { Kind }
 import ./marks { Mark }
 import ./night { Call, Night }
+import ./songs { Verse }
 import ./survey { Survey }
 import ./terrain
-import ./valleys { Valley, Verse }
+import ./valleys { Valley }
 import ./voice { Drone, Harmonic, Sound }
 
 const min_song_breaths = 8
@@ -57,12 +58,12 @@ pub type Clearable = Valley where is_cleared_by_song(it)
 fn is_cleared_by_song(valley: Valley) -> Bool {
   var tonight = valley.nightfall()
   for verse in valley.old_song {
-    (drone, harmonic) = voice.ways_to_sing(verse.pitch).first() else return false
-    for label in verse.stones.bytes {
+    sound = Sound.at_pitch(verse.pitch) else return false
+    for cue in verse.cues {
       if tonight.is_over() { return false }
-      _ = tonight.breathe(match tonight.land.stone(label) {
-        some(from) => Call { sound: :full(drone, harmonic), from }
-        none => Call { sound: :silence, from: tonight.stance }
+      _ = tonight.breathe(match cue {
+        :sing(stone) => Call { sound, from: tonight.land.stone(stone) else return false }
+        :rest => Call { sound: :silence, from: tonight.stance }
       })
     }
   }
@@ -146,9 +147,7 @@ fn song_if_worthy(draft: Valley) -> List<Verse>? {
 
   var ground = Survey(start), song = List<Verse>()
   for pitch in pitches { song.push(try ground.verse_for(pitch)) }
-  if not min_song_breaths <= song.sum(verse => verse.stones.size) <= max_song_breaths {
-    return none
-  }
+  if not min_song_breaths <= songs.breaths_in(song) <= max_song_breaths { return none }
 
   for pitch in pitches {
     if not ground.can_clear_from_home(pitch) { return song }
@@ -159,11 +158,9 @@ fn song_if_worthy(draft: Valley) -> List<Verse>? {
 
 // Whether a pair who just stand at home and sing this pitch will lose an animal.
 fn is_lost_from_home(start: Night, pitch: Int) -> Bool {
-  (drone, harmonic) = voice.ways_to_sing(pitch)[0]
+  sound = Sound.at_pitch(pitch) else panic("every stray's pitch can be sung")
   var tonight = copy start
-  for _ in 0..min_song_breaths {
-    _ = tonight.breathe(Call { sound: Sound.full(drone, harmonic), from: start.stance })
-  }
+  for _ in 0..min_song_breaths { _ = tonight.breathe(Call { sound, from: start.stance }) }
 
   tonight.count(:lost) > 0
 }

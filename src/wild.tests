@@ -1,5 +1,6 @@
 import ./land
-import ./plain_search { dead_ends, sound_of }
+import ./plain_search { dead_ends }
+import ./plain_singing { after_song, sound_of }
 
 // Returns every night that can come of resting and singing at home, apart from its tracks and
 // count.
@@ -43,16 +44,7 @@ fn expect_worth_singing(valley: Valley, depth: valleys.Number) {
   expect at_home.any(nights => nights.all(tonight => tonight.count(:safe) < tonight.herd.size))
   expect at_home.any(nights => nights.any(tonight => tonight.count(:lost) > 0)) == has_ice
 
-  var tonight = copy start
-  for verse in valley.old_song {
-    for label in verse.stones.bytes {
-      expect not tonight.is_over()
-      from = tonight.land.stone(label)
-      sound: Sound = if label == '-' { :silence } else { sound_of(verse.pitch) }
-      _ = tonight.breathe(Call { sound, from: from else tonight.stance })
-    }
-  }
-
+  tonight = after_song(start, valley.old_song)
   expect tonight.count(:safe) == start.herd.size and 8 <= tonight.breaths <= 24
 }
 
@@ -80,12 +72,12 @@ test "so is each spare" {
   expect_worth_singing(spares[depth - 1], depth)
 }
 
-test "a song that stops short, runs on or loses an animal doesn't clear a valley" {
+test "a song that stops short, runs on, loses an animal or names a missing stone clears nothing" {
   lake = valleys.numbered(2)
   expect is_cleared_by_song(lake)
 
-  stones = each("H1H11H", "H1H11HHH", "HHHHHHH")
-  old_song = [lake.old_song[0], Verse { pitch: 1500, stones }]
+  written = each("H1H11H", "H1H11HHH", "HHHHHHH", "9H1H11HH")
+  old_song = [lake.old_song[0], Verse(1500, written)]
   expect not is_cleared_by_song(Valley { ..lake, old_song })
 }
 
@@ -108,11 +100,7 @@ test "a mark gives the valley that it always has" {
       "..C...~~~.1....",
     ],
     strays: [(:camel, 1080), (:yak, 1350), (:ewe, 1200), (:reindeer, 1200)],
-    old_song: [
-      Verse { pitch: 1080, stones: "H4-1H-H" },
-      Verse { pitch: 1350, stones: "34-1H-H" },
-      Verse { pitch: 1200, stones: "4-1H-H" },
-    ],
+    old_song: [Verse(1080, "H4-1H-H"), Verse(1350, "34-1H-H"), Verse(1200, "4-1H-H")],
   }
 }
 

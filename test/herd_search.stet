@@ -23,10 +23,8 @@ fn position_of(tonight: Night) -> Position {
 fn calls_in(start: Night) -> List<Call> {
   var calls: List<Call> = [Call { sound: :silence, from: start.stance }]
   for pitch in Set.of(start.herd.map(stray => stray.pitch)) {
-    (drone, harmonic) = voice.ways_to_sing(pitch)[0]
-    for stone in start.land.stones {
-      calls.push(Call { sound: Sound.full(drone, harmonic), from: stone.spot })
-    }
+    sound = Sound.at_pitch(pitch) else panic("nobody can sing {pitch} Hz")
+    for stone in start.land.stones { calls.push(Call { sound, from: stone.spot }) }
   }
 
   calls

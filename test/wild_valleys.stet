@@ -28,7 +28,11 @@ const redrafted_fingerprint = "dac1d88b0d67ad39d0470f1b44e79d985cd63d76018e0b6e5
 
 fn written_out(valley: Valley) -> Text {
   strays = valley.strays.map(((kind, pitch)) => "{kind.name} {pitch}")
-  song = valley.old_song.map(verse => "{verse.pitch} {verse.stones}")
+  song = valley.old_song.map(verse => {
+    cues = verse.cues.map(cue => if cue is :sing(stone) { "{Char(stone)}" } else { "-" })
+    "{verse.pitch} {cues.join("")}"
+  })
+
   words: List<Text> = [valley.name, valley.arrival, "{valley.has_echo}"]
   (words + valley.map + strays + song).join("\n")
 }

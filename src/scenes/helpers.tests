@@ -3,6 +3,7 @@
 import server/scenarios { write_bytes }
 import ../guide
 import ../main
+import ../plain_singing { sound_of }
 import ../valleys
 import ../voice
 
@@ -37,9 +38,10 @@ pub fn both(below: Str, above: Str) -> (Text, Text) {
 pub fn old_song_lines(valley: valleys.Valley) -> List<(Text, Text)> {
   var lines = List<(Text, Text)>()
   for verse in valley.old_song {
-    (drone, harmonic) = voice.ways_to_sing(verse.pitch)[0]
-    for stone in verse.stones.chars {
-      lines.push((if stone == '-' { "rest" } else { "{drone.name} {stone}" }, "{harmonic.number}"))
+    :full(drone, harmonic) = sound_of(verse.pitch) else panic("a pitch takes both voices")
+    for cue in verse.cues {
+      below = if cue is :sing(stone) { "{drone.name} {Char(stone)}" } else { "rest" }
+      lines.push((below, "{harmonic.number}"))
     }
   }
 
