@@ -1,3 +1,4 @@
+import /test/dry_drafts
 import ./land
 import ./plain_search { dead_ends }
 import ./plain_singing { after_song, sound_of }
@@ -53,17 +54,9 @@ test "any mark's valley takes after the old one, and is worth singing" (mark: Ma
   expect_worth_singing(valley_of(mark), mark.depth)
 }
 
-// Each of these has a draft whose cliffs cover all its ice, and that's worth singing otherwise.
-const marks_with_a_dry_draft: List<Text> = [
-  "2-32609910", "2-80134361", "3-31904135", "5-04115887",
-  "5-71647994", "6-03754681", "6-49167742", "6-63799049",
-  "6-69035486", "6-79092975", "6-80806495", "6-95952666",
-  "6-96888092", "5-00350697", "5-00925830", "6-00024575",
-]
-
 test "so is that of a mark with a draft that has lost its ice" {
   set_time_limit(120s)
-  mark = marks.parse(each(marks_with_a_dry_draft)) else panic("not a mark")
+  mark = each(dry_drafts.refused_only_for_ice)
   expect_worth_singing(valley_of(mark), mark.depth)
 }
 
