@@ -1,12 +1,12 @@
 // Handles one player's connection: it sends what's in their outbox, and reads their commands.
 import cores
 import net
-import shared_state
+import shared_state { Tx }
 import sockets
 import tasks
 import server/listener
 import ./camp { PlayerId }
-import ./camps { Shared }
+import ./camps { Camps, Shared }
 import ./command
 import ./guide
 import ./marks
@@ -46,75 +46,86 @@ fn set_network_timers(socket: net.Conn) {
   }
 }
 
-// However the connection ends, its Visitor is dropped, and that frees the player's seat.
-unique type Visitor { id: PlayerId } cleanup disconnect(id)
-
-fn disconnect(id: PlayerId) {
-  shared_state.change(Shared, (state, tx) => state.disconnect(edit tx, id))
-}
+// One connection's player. However the connection ends, this is dropped, and that frees their seat.
+unique type Session { id: PlayerId, has_color: Bool = true } cleanup disconnect(id)
 
 pub fn handle_connection(edit connection: listener.Connection) {
   // A connection reads only its own player's outbox, and makes only that player's moves and offers.
-  claim before camps.Camps.take_outbox(_, player) { last camps.Camps.connect returned player }
-  claim before camps.Camps.play(_, _, player, _, _) { last camps.Camps.connect returned player }
-  claim before camps.Camps.swap(_, _, player) { last camps.Camps.connect returned player }
+  claim before Camps.take_outbox(_, player) { last Camps.connect returned player }
+  claim before Camps.play(_, _, player, _, _) { last Camps.connect returned player }
+  claim before Camps.swap(_, _, player) { last Camps.connect returned player }
 
   set_network_timers(connection.socket)
-  visitor = Visitor { id: shared_state.change(Shared, (state, tx) => state.connect(edit tx)) }
-  var has_color = true, is_line_too_long = false
+  var session = Session { id: change((state, tx) => state.connect(edit tx)) }
+  var reader = LineReader {}
   loop {
-    outbox = shared_state.change(Shared, (state, _) => state.take_outbox(visitor.id))
-    connection.send(page.render(outbox.blocks, has_color))
-    if outbox.is_last { return }
-
-    id = visitor.id
-    input = read_line_or_output(edit connection, id) catch :too_long {
-      // Drop only what has arrived, since waiting here for the rest would hold back the outbox.
-      connection.skip(connection.buffered().find_or_end('\n'))
-      is_line_too_long = true
-      continue
-    }
-
-    line = input else continue
-    if replace(edit is_line_too_long, false) {
-      tell(id, "That line is too long for one breath.")
-      continue
-    }
-
-    if line.trim().is_empty() { continue }
-    match command.parse(line) {
-      some(:join(part, word, wish)) => with_valley_ready(edit connection, id, ready => {
-        shared_state.change(Shared, (state, tx) => state.join(edit tx, id, part, word, wish, ready))
-      })
-      some(:bad_mark) => tell(id, guide.bad_mark)
-      some(:play(move)) => with_valley_ready(edit connection, id, ready => {
-        shared_state.change(Shared, (state, tx) => state.play(edit tx, id, move, ready))
-      })
-      some(:swap) => shared_state.change(Shared, (state, tx) => state.swap(edit tx, id))
-      some(:look) => shared_state.change(Shared, (state, tx) => state.look(edit tx, id))
-      some(:leave) => shared_state.change(Shared, (state, tx) => state.leave(edit tx, id))
-      some(:help) => tell(id, guide.help())
-      some(:color(is_on)) => {
-        has_color = is_on
-        tell(id, if is_on { "Drawings will be in color." } else { "Drawings will be plain." })
-      }
-      some(:quit) => return connection.send("Go well.\r\n")
-      none =>
-        tell(id, "The fog swallows that, and nobody hears it. `help` lists what you can type.")
+    if session.send_outbox(edit connection) is :hang_up { return }
+    match reader.read(edit connection, session.id) {
+      :line(line) => if session.answer(edit connection, line) is :hang_up { return }
+      :overlong_line => tell(session.id, "That line is too long for one breath.")
+      :no_line_yet => {}
     }
   }
 }
 
+type Next = carry_on | hang_up
+
+fn Session.send_outbox(self, edit connection: listener.Connection) -> Next {
+  outbox = change((state, _) => state.take_outbox(@id))
+  connection.send(page.render(outbox.blocks, @has_color))
+  if outbox.is_last { :hang_up } else { :carry_on }
+}
+
+fn Session.answer(edit self, edit connection: listener.Connection, line: [u8]) -> Next {
+  if line.trim().is_empty() { return :carry_on }
+
+  id = @id
+  match command.parse(line) {
+    some(:join(part, word, wish)) => change_with_valley(edit connection, id, (state, tx, ready) => {
+      state.join(edit tx, id, part, word, wish, ready)
+    })
+    some(:play(move)) => change_with_valley(edit connection, id, (state, tx, ready) => {
+      state.play(edit tx, id, move, ready)
+    })
+    some(:swap) => change((state, tx) => state.swap(edit tx, id))
+    some(:look) => change((state, tx) => state.look(edit tx, id))
+    some(:leave) => change((state, tx) => state.leave(edit tx, id))
+    some(:color(is_on)) => @set_color(is_on)
+    some(:help) => tell(id, guide.help())
+    some(:bad_mark) => tell(id, guide.bad_mark)
+    none => tell(id, "The fog swallows that, and nobody hears it. `help` lists what you can type.")
+    some(:quit) => {
+      connection.send("Go well.\r\n")
+      return :hang_up
+    }
+  }
+
+  :carry_on
+}
+
+fn Session.set_color(edit self, is_on: Bool) {
+  @has_color = is_on
+  tell(@id, if is_on { "Drawings will be in color." } else { "Drawings will be plain." })
+}
+
+fn change<R: Owned, E>(action: pure fn(edit Camps, edit Tx) -> R fails E) -> R fails E {
+  shared_state.change(Shared, action)
+}
+
+fn tell(id: PlayerId, text: Str) { change((state, tx) => state.tell(edit tx, id, text)) }
+
+fn disconnect(id: PlayerId) { change((state, tx) => state.disconnect(edit tx, id)) }
+
 // Tries a change until it has the wild valley that it needs, if any. That's made on another thread,
 // so other players go on meanwhile, and each try sees the camp as it is by then.
-fn with_valley_ready(
+fn change_with_valley(
   edit connection: listener.Connection,
   id: PlayerId,
-  change: fn(Wild?) fails wild.Unmade,
+  action: pure fn(edit Camps, edit Tx, Wild?) fails wild.Unmade,
 ) {
   var ready: Wild? = none
   loop {
-    return change(ready) catch wild.Unmade { request } {
+    return change((state, tx) => action(edit state, edit tx, ready)) catch wild.Unmade { request } {
       connection.flush()
       lot = Random.below(marks.serial_count)
       ready = cores.compute(() => Wild(request, lot))
@@ -127,8 +138,21 @@ fn with_valley_ready(
   }
 }
 
-fn tell(id: PlayerId, text: Str) {
-  shared_state.change(Shared, (state, tx) => state.tell(edit tx, id, text))
+// Reads a player's lines without ever holding back their outbox. So it drops an overlong line a
+// piece at a time, as that arrives, and reports it when it ends.
+type LineReader { is_in_overlong_line: Bool = false }
+
+type Input = line(List<u8>) | overlong_line | no_line_yet
+
+fn LineReader.read(edit self, edit connection: listener.Connection, id: PlayerId) -> Input {
+  input = read_line_or_output(edit connection, id) catch :too_long {
+    connection.skip(connection.buffered().find_or_end('\n'))
+    @is_in_overlong_line = true
+    return :no_line_yet
+  }
+
+  line = take input else return :no_line_yet
+  if replace(edit @is_in_overlong_line, false) { :overlong_line } else { :line(line) }
 }
 
 // Returns none as soon as there's something to send.
