@@ -2,7 +2,7 @@
 fn call_yak(top_row: Str, voices: [land.Column]) -> List<(Int, Fate)> {
   var map = List.filled(land.height, ".".repeat(land.width))
   map[0] = top_row.pad_end(land.width, '.')
-  spot = land.find_mark(map, 'Y') else panic("the row has no yak")
+  spot = land.find_symbol(map, 'Y') else panic("the row has no yak")
 
   var yak = Animal { kind: :yak, pitch: 960, spot }, seen = List<(Int, Fate)>()
   for x in voices {

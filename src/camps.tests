@@ -138,7 +138,7 @@ fn with_single_swaps(visits: [(Guest, Visit)]) -> List<(Guest, Visit)> {
   visits.flat_map(step => if step.1 is :all_swap { all_swaps } else { [step] })
 }
 
-// This keeps its own list of who has asked, by the ticket's words.
+// This keeps its own list of who has asked, and never reads the camp's.
 test "parts change just when both have asked and the night is over, and asking changes no valley" (
   wish: Wish,
   visits: [(Guest, Visit)],

@@ -19,7 +19,7 @@ pub fn drawing_for(tonight: Night, part: Part) -> Drawing {
   claim (result.paper is :overlay) == tonight.is_over()
   claim if not tonight.is_over() and part is :overtone { result == blue(tonight.herd) }
   claim if not tonight.is_over() and part is :drone {
-    result == blueprint(tonight.land, ice_marks(tonight), tonight.stance, tonight.echo?.from)
+    result == blueprint(tonight.land, ice_damage(tonight), tonight.stance, tonight.echo?.from)
   }
 
   // The drone is warned of every animal on the ice, whatever else is on its spot.
@@ -33,13 +33,13 @@ pub fn drawing_for(tonight: Night, part: Part) -> Drawing {
 
   // The drone's legend lists a hole or a crack just when one is drawn.
   claim if not tonight.is_over() and part is :drone {
-    result.legend.has(hole_note) == has_mark(result.rows, 'O')
-      and result.legend.has(crack_warning) == has_mark(result.rows, '*')
+    result.legend.has(hole_note) == has_symbol(result.rows, 'O')
+      and result.legend.has(crack_warning) == has_symbol(result.rows, '*')
   }
 
   if tonight.is_over() { return overlay(tonight.land, tonight.herd) }
   match part {
-    :drone => blueprint(tonight.land, ice_marks(tonight), tonight.stance, tonight.echo?.from)
+    :drone => blueprint(tonight.land, ice_damage(tonight), tonight.stance, tonight.echo?.from)
     :overtone => blue(tonight.herd)
   }
 }
@@ -48,7 +48,7 @@ pub fn drawing_for(tonight: Night, part: Part) -> Drawing {
 pub proof fn drone_sees_only_land(a: Night, b: Night) {
   require not a.is_over() and not b.is_over()
   require a.land == b.land and a.stance == b.stance and a.echo == b.echo
-  require ice_marks(a) == ice_marks(b)
+  require ice_damage(a) == ice_damage(b)
 
   claim if drawing_for(a, :drone) returns first {
     if drawing_for(b, :drone) returns second { first == second }
@@ -70,7 +70,7 @@ pub spec fn look_alike(a: Night, b: Night, part: Part) -> Bool {
     :drone => a.land == b.land
       and a.stance == b.stance
       and a.echo == b.echo
-      and ice_marks(a) == ice_marks(b)
+      and ice_damage(a) == ice_damage(b)
     :overtone => a.herd == b.herd
   }
 }
@@ -84,13 +84,13 @@ spec fn middle_of(rows: [Text], spot: Spot) -> u8? {
   (try rows.get(1 + spot.y)).get(2 + 3 * spot.x)
 }
 
-spec fn has_mark(rows: [Text], mark: u8) -> Bool {
-  any spot: Spot { middle_of(rows, spot) == mark }
+spec fn has_symbol(rows: [Text], symbol: u8) -> Bool {
+  any spot: Spot { middle_of(rows, spot) == symbol }
 }
 
-data IceMarks { cracks: List<Spot>, holes: List<Spot> }
+data IceDamage { cracks: List<Spot>, holes: List<Spot> }
 
-fn ice_marks(tonight: Night) -> IceMarks {
+fn ice_damage(tonight: Night) -> IceDamage {
   claim every spot in result.cracks { tonight.land.at(spot) is :ice }
   claim every spot in result.holes { tonight.land.at(spot) is :ice }
   claim every spot in result.cracks {
@@ -108,7 +108,7 @@ fn ice_marks(tonight: Night) -> IceMarks {
   }
 
   on_ice = tonight.herd.filter(stray => tonight.land.at(stray.spot) is :ice)
-  IceMarks {
+  IceDamage {
     cracks: on_ice.filter(stray => stray.fate is :astray).map(stray => stray.spot),
     holes: on_ice.filter(stray => stray.fate is :lost).map(stray => stray.spot),
   }
@@ -159,23 +159,23 @@ table shading(ground: land.Ground) -> Str {
   :firm or :home => " "
 }
 
-// Centers one mark between two of `side`. More marks take the sides' places.
-fn cell_of(marks: Str, side: Str) -> Cell {
-  match marks.size {
+// Centers one symbol between two of `side`. More symbols take the sides' places.
+fn cell_of(symbols: Str, side: Str) -> Cell {
+  match symbols.size {
     0 => side.repeat(3)
-    1 => "{side}{marks}{side}"
-    2 => "{marks}{side}"
-    3 => marks
-    else => "{marks[..2]}+"
+    1 => "{side}{symbols}{side}"
+    2 => "{symbols}{side}"
+    3 => symbols
+    else => "{symbols[..2]}+"
   }
 }
 
-// Spells out, for a legend, the marks that `cell_of` has no room for.
-fn crowds(marks_by_spot: [Text]) -> List<Text> {
+// Spells out, for a legend, the symbols that `cell_of` has no room for.
+fn crowds(symbols_by_spot: [Text]) -> List<Text> {
   var lines = List<Text>()
-  for marks in marks_by_spot {
-    if marks.size > 3 {
-      lines.push_unique("{cell_of(marks, " ")} is {marks}, all on one spot")
+  for symbols in symbols_by_spot {
+    if symbols.size > 3 {
+      lines.push_unique("{cell_of(symbols, " ")} is {symbols}, all on one spot")
     }
   }
 
@@ -183,14 +183,14 @@ fn crowds(marks_by_spot: [Text]) -> List<Text> {
 }
 
 // A crack is drawn over a hole, and between either singer's brackets.
-fn blueprint_cell(ground: Land, marks: IceMarks, stance: Spot, echo: Spot?, spot: Spot) -> Cell {
-  claim (result[1] == '*') == marks.cracks.has(spot)
-  claim (result[1] == 'O') == (marks.holes.has(spot) and not marks.cracks.has(spot))
+fn blueprint_cell(ground: Land, damage: IceDamage, stance: Spot, echo: Spot?, spot: Spot) -> Cell {
+  claim (result[1] == '*') == damage.cracks.has(spot)
+  claim (result[1] == 'O') == (damage.holes.has(spot) and not damage.cracks.has(spot))
 
   side = shading(ground.at(spot))
-  middle: Text = if marks.cracks.has(spot) {
+  middle: Text = if damage.cracks.has(spot) {
     "*"
-  } else if marks.holes.has(spot) {
+  } else if damage.holes.has(spot) {
     "O"
   } else {
     stone_label(ground, spot) else if side == " " { "." } else { side }
@@ -205,15 +205,15 @@ fn blueprint_cell(ground: Land, marks: IceMarks, stance: Spot, echo: Spot?, spot
   }
 }
 
-fn blueprint(ground: Land, marks: IceMarks, stance: Spot, echo: Spot?) -> Drawing {
-  claim every spot in marks.cracks {
+fn blueprint(ground: Land, damage: IceDamage, stance: Spot, echo: Spot?) -> Drawing {
+  claim every spot in damage.cracks {
     middle_of(result.rows, spot) == '*' and result.legend.has(crack_warning)
   }
 
-  claim result.legend.has(hole_note) == has_mark(result.rows, 'O')
-  claim result.legend.has(crack_warning) == has_mark(result.rows, '*')
+  claim result.legend.has(hole_note) == has_symbol(result.rows, 'O')
+  claim result.legend.has(crack_warning) == has_symbol(result.rows, '*')
 
-  rows = framed(spot => blueprint_cell(ground, marks, stance, echo, spot))
+  rows = framed(spot => blueprint_cell(ground, damage, stance, echo, spot))
   var legend: List<Text> = ["[ ] you   H home   1 a stone   ### cliff   ~~~ thin ice"]
   if echo == stance {
     legend.push("[ ) you, and where the other singer will be, this breath")
@@ -221,8 +221,8 @@ fn blueprint(ground: Land, marks: IceMarks, stance: Spot, echo: Spot?) -> Drawin
     legend.push("( ) where the other singer will be, this breath")
   }
 
-  if marks.holes.any(hole => not marks.cracks.has(hole)) { legend.push(hole_note) }
-  if not marks.cracks.is_empty() { legend.push(crack_warning) }
+  if damage.holes.any(hole => not damage.cracks.has(hole)) { legend.push(hole_note) }
+  if not damage.cracks.is_empty() { legend.push(crack_warning) }
 
   Drawing { paper: :blueprint, rows, legend }
 }
@@ -261,19 +261,19 @@ fn recipe(pitch: Int) -> Text {
   ways.map(((drone, harmonic)) => "{harmonic.number} over {drone.name}").join(", or ")
 }
 
-fn overlay_marks(ground: Land, herd: [Animal], spot: Spot) -> Text {
-  var marks = astray_at(herd, spot)
-  if herd.any(stray => stray.fate is :lost and stray.spot == spot) { marks.add("O") }
-  marks.add(stone_label(ground, spot) else "")
-  if marks.is_empty() {
-    marks = letters(herd, stray => stray.tracks.has(spot)).lower_ascii()
+fn overlay_symbols(ground: Land, herd: [Animal], spot: Spot) -> Text {
+  var symbols = astray_at(herd, spot)
+  if herd.any(stray => stray.fate is :lost and stray.spot == spot) { symbols.add("O") }
+  symbols.add(stone_label(ground, spot) else "")
+  if symbols.is_empty() {
+    symbols = letters(herd, stray => stray.tracks.has(spot)).lower_ascii()
   }
 
-  marks
+  symbols
 }
 
 fn overlay(ground: Land, herd: [Animal]) -> Drawing {
-  rows = framed(spot => cell_of(overlay_marks(ground, herd, spot), shading(ground.at(spot))))
+  rows = framed(spot => cell_of(overlay_symbols(ground, herd, spot), shading(ground.at(spot))))
 
   var legend: List<Text> = ["H home   ### cliff   ~~~ thin ice   small letters are tracks"]
   for stray in herd {
@@ -287,6 +287,6 @@ fn overlay(ground: Land, herd: [Animal]) -> Drawing {
   }
 
   trodden = herd.flat_map(stray => stray.tracks + [stray.spot])
-  legend.append(crowds(trodden.map(spot => overlay_marks(ground, herd, spot))))
+  legend.append(crowds(trodden.map(spot => overlay_symbols(ground, herd, spot))))
   Drawing { paper: :overlay, rows, legend }
 }

@@ -175,9 +175,9 @@ test "however holes and cracks overlap, the blueprint's legend lists just those 
   if tonight.is_over() { return }
 
   drawing = drawing_for(tonight, :drone)
-  for mark in ["O", "*"] {
-    is_listed = drawing.legend.any(line => line.starts_with(" {mark} "))
-    expect is_listed == drawing.rows.any(row => row.contains(mark))
+  for symbol in ["O", "*"] {
+    is_listed = drawing.legend.any(line => line.starts_with(" {symbol} "))
+    expect is_listed == drawing.rows.any(row => row.contains(symbol))
   }
 
   for spot in spots {
@@ -186,8 +186,8 @@ test "however holes and cracks overlap, the blueprint's legend lists just those 
   }
 }
 
-// The marks that a reader finds on a spot, with the legend's help.
-fn Drawing.marks_on(self, spot: Spot) -> Text {
+// The symbols that a reader finds on a spot, with the legend's help.
+fn Drawing.symbols_on(self, spot: Spot) -> Text {
   cell = @cell(spot)
   explained = @legend.filter_map(line => line.strip_prefix("{cell} is "))
   explained.first()?.cut(',').0 else cell
@@ -204,8 +204,8 @@ test "however the herd crowds together, each animal can be found on the blue and
 
   drawing = drawing_for(tonight, :overtone)
   for stray in tonight.herd {
-    marks = drawing.marks_on(stray.spot)
-    expect marks.has(stray.kind.letter) == (stray.fate is :astray)
-    if stray.fate is :lost and tonight.is_over() { expect marks.has('O') }
+    symbols = drawing.symbols_on(stray.spot)
+    expect symbols.has(stray.kind.letter) == (stray.fate is :astray)
+    if stray.fate is :lost and tonight.is_over() { expect symbols.has('O') }
   }
 }

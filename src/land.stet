@@ -18,21 +18,21 @@ pub type Ground = firm | ice | cliff | home
 
 // A place where the herder can stand. Home is one too, with the label 'H'.
 pub data Stone { label: Label, spot: Spot }
-pub type Label = u8 where it is 'H' | '1'..='9'  // so that it can't pass for another mark
+pub type Label = u8 where it is 'H' | '1'..='9'  // so that it can't pass for another symbol
 
 pub data Land { ground: [[Ground; width]; height], stones: List<Stone> }
 
-// Returns where a mark is on a map.
-pub fn find_mark(map: [Text], mark: u8) -> Spot? {
+// Returns where a symbol is on a map.
+pub fn find_symbol(map: [Text], symbol: u8) -> Spot? {
   for y, row in map {
-    if row.find(mark) is some(x) { return Spot { x, y } }
+    if row.find(symbol) is some(x) { return Spot { x, y } }
   }
 
   none
 }
 
 // Reads a map of `#` for cliff, `~` for thin ice, `H` for home and digits for stones. Any other
-// mark is on firm ground.
+// symbol is on firm ground.
 pub fn Land.from_map(map: [Text]) -> Land {
   require map.size == height and map.all(row => row.size == width)
 
@@ -48,7 +48,8 @@ pub fn Land.from_map(map: [Text]) -> Land {
     }
   }
 
-  stones = "H123456789".bytes.filter_map(label => Stone { label, spot: try find_mark(map, label) })
+  stones =
+    "H123456789".bytes.filter_map(label => Stone { label, spot: try find_symbol(map, label) })
   Land { ground, stones }
 }
 

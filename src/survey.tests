@@ -6,7 +6,7 @@ import ./valleys
 fn verse_on(rows: [Str]) -> Verse? {
   var map: List<Text> = rows.map(row => row.pad_end(land.width, '#'))
   map.grow_to(land.height, "#".repeat(land.width))
-  spot = land.find_mark(map, 'E') else panic("the map has no ewe")
+  spot = land.find_symbol(map, 'E') else panic("the map has no ewe")
   var survey = Survey(Night(Land.from_map(map), [Animal { kind: :ewe, pitch: 1200, spot }], false))
   survey.verse_for(1200)
 }

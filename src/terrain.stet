@@ -12,7 +12,7 @@ const stone_spacing = 3
 const stray_spacing = 2
 const stray_to_home = 6
 
-// The marks are those of `Land.from_map`.
+// The symbols are those of `Land.from_map`.
 type Sketch { rows: [[u8; width]; height] = [['.'; width]; height] }
 
 // Unlike `Rng.between`, `below` promises the same numbers in later releases.
@@ -23,9 +23,9 @@ fn spot_at(x: Int, y: Int) -> Spot? { Spot { x: try land.Column.of(x), y: try la
 fn Sketch.at(self, spot: Spot) -> u8 { @rows[spot.y][spot.x] }
 
 // Paints part of a row, and leaves out whatever is beyond the valley's edge.
-fn Sketch.paint(edit self, mark: u8, west: Int, y: Int, length: Int) {
+fn Sketch.paint(edit self, symbol: u8, west: Int, y: Int, length: Int) {
   for x in west..west + length {
-    if spot_at(x, y) is some(spot) { @rows[spot.y][spot.x] = mark }
+    if spot_at(x, y) is some(spot) { @rows[spot.y][spot.x] = symbol }
   }
 }
 
@@ -92,14 +92,14 @@ fn Sketch.add_water(edit self, edit rng: Rng) {
 const all_spots: List<Spot> =
   List.filled_by(width * height, i => Spot { x: i % width, y: i / width })
 
-// Returns the size of each patch of these marks, where a patch is joined side to side.
-fn Sketch.patch_sizes(self, marks: Str) -> List<Int> {
+// Returns the size of each patch of these symbols, where a patch is joined side to side.
+fn Sketch.patch_sizes(self, symbols: Str) -> List<Int> {
   var is_counted = [[false; width]; height], sizes = List<Int>(), to_visit = List<Spot>()
   for first in all_spots {
     var size = 0
     to_visit.push(first)
     while to_visit.pop() is some(spot) {
-      if not marks.has(@at(spot)) or replace(edit is_counted[spot.y][spot.x], true) { continue }
+      if not symbols.has(@at(spot)) or replace(edit is_counted[spot.y][spot.x], true) { continue }
       size += 1
       for (east, south) in [(1, 0), (-1, 0), (0, 1), (0, -1)] {
         to_visit.push(spot_at(spot.x + east, spot.y + south) else continue)
@@ -118,17 +118,17 @@ fn Sketch.is_a_place(self) -> Bool {
   @rows.any(row => row.has('#'))
     and @patch_sizes(".~").size == 1
     and @patch_sizes("~").all(size => size >= min_lake_size)
-    and ["#", "."].all(mark => @patch_sizes(mark).all(size => size >= min_patch_size))
+    and ["#", "."].all(symbol => @patch_sizes(symbol).all(size => size >= min_patch_size))
 }
 
 fn paces_between(a: Spot, b: Spot) -> Int { max((a.x - b.x).abs(), (a.y - b.y).abs()) }
 
-// Puts a mark on free, firm ground that suits it, and returns none if there's none.
-fn Sketch.put(edit self, edit rng: Rng, mark: u8, suits: fn(Spot) -> Bool) -> Spot? {
+// Puts a symbol on free, firm ground that suits it, and returns none if there's none.
+fn Sketch.put(edit self, edit rng: Rng, symbol: u8, suits: fn(Spot) -> Bool) -> Spot? {
   free = all_spots.filter(spot => @at(spot) == '.' and suits(spot))
   if free.is_empty() { return none }
   spot = free[rng.below(free.size)]
-  @rows[spot.y][spot.x] = mark
+  @rows[spot.y][spot.x] = symbol
   spot
 }
 

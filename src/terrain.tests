@@ -5,24 +5,24 @@ fn first_map(seed: u32, has_ice: Bool) -> List<Text> {
   }
 }
 
-test "a map has cliffs, ice just if it's asked for, and each of its marks once" (
+test "a map has cliffs, ice just if it's asked for, and each of its symbols once" (
   seed: u32,
   has_ice: Bool,
 ) {
   map = first_map(seed, has_ice)
   expect map.size == height and map.all(row => row.size == width)
 
-  marks = map.join("")
-  expect marks.has('~') == has_ice and marks.has('#')
-  expect "H1234EGY".chars.all(mark => marks.count("{mark}") == 1)
+  symbols = map.join("")
+  expect symbols.has('~') == has_ice and symbols.has('#')
+  expect "H1234EGY".chars.all(symbol => symbols.count("{symbol}") == 1)
 }
 
 test "no cliff or ice stands alone" (seed: u32, has_ice: Bool) {
   map = first_map(seed, has_ice)
   for y, row in map {
-    for x, mark in row.bytes {
+    for x, symbol in row.bytes {
       beside = [row.get(x - 1), row.get(x + 1), map.get(y - 1)?.get(x), map.get(y + 1)?.get(x)]
-      expect mark is not '#' | '~' or beside.has(mark)
+      expect symbol is not '#' | '~' or beside.has(symbol)
     }
   }
 }
@@ -34,7 +34,7 @@ test "a bare plain, a speck, a puddle, an islet or a walled-off corner is no pla
   sketch.paint('#', 0, 6, 3)
   expect sketch.is_a_place()
 
-  (mark, west, y, length) = each(("#", 10, 3, 2), ("~", 9, 0, 5), (".", 4, 3, 1), ("#", 0, 1, 15))
-  sketch.paint(mark[0], west, y, length)
+  (symbol, west, y, length) = each(("#", 10, 3, 2), ("~", 9, 0, 5), (".", 4, 3, 1), ("#", 0, 1, 15))
+  sketch.paint(symbol[0], west, y, length)
   expect not sketch.is_a_place()
 }

@@ -8,14 +8,14 @@ pub data Valley {
   name: Text,
   arrival: Text,  // Both players read this, so it mustn't say where anything is.
   has_echo: Bool = false,
-  map: List<Text>,  // An animal starts at its letter. `Land.from_map` has the other marks.
+  map: List<Text>,  // An animal starts at its letter. `Land.from_map` has the other symbols.
   strays: List<(Kind, Int)>,  // each with its pitch
   old_song: List<Verse>,  // one way to bring them all home
 }
 
 pub fn Valley.nightfall(self) -> Night {
   herd = @strays.map(((kind, pitch)) => {
-    spot = land.find_mark(@map, kind.letter) else panic("every stray is on its valley's map")
+    spot = land.find_symbol(@map, kind.letter) else panic("every stray is on its valley's map")
     Animal { kind, pitch, spot }
   })
 
@@ -39,6 +39,8 @@ pub fn Valley.lore(self) -> Lore {
   Lore { name, arrival, has_echo, old_song_breaths: songs.breaths_in(old_song) }
 }
 
+// Screens call this. It goes around `numbered`, since `screen.compose` claims never to use that, so
+// that no screen can look a valley's map up by its number.
 pub fn lore_of(number: Number) -> Lore { all[number - 1].lore() }
 
 const all: List<Valley> = [
