@@ -17,6 +17,9 @@ const crack_warning = " *  THE ICE IS CRACKING under something. A step onto more
 // The only way to a drawing, so that a player can't be handed the wrong one.
 pub fn drawing_for(tonight: Night, part: Part) -> Drawing {
   claim (result.paper is :overlay) == tonight.is_over()
+
+  // Until the ending, the overtone sees only the herd. The drone sees only the land and the
+  // singers, and of the herd just what it does to the ice.
   claim if not tonight.is_over() and part is :overtone { result == blue(tonight.herd) }
   claim if not tonight.is_over() and part is :drone {
     result == blueprint(tonight.land, ice_damage(tonight), tonight.stance, tonight.echo?.from)
@@ -44,27 +47,8 @@ pub fn drawing_for(tonight: Night, part: Part) -> Drawing {
   }
 }
 
-// The herd shows on the blueprint only by what it does to the ice.
-pub proof fn drone_sees_only_land(a: Night, b: Night) {
-  require not a.is_over() and not b.is_over()
-  require a.land == b.land and a.stance == b.stance and a.echo == b.echo
-  require ice_damage(a) == ice_damage(b)
-
-  claim if drawing_for(a, :drone) returns first {
-    if drawing_for(b, :drone) returns second { first == second }
-  }
-}
-
-pub proof fn overtone_sees_only_herd(a: Night, b: Night) {
-  require not a.is_over() and not b.is_over()
-  require a.herd == b.herd
-
-  claim if drawing_for(a, :overtone) returns first {
-    if drawing_for(b, :overtone) returns second { first == second }
-  }
-}
-
-// Whether two nights agree in all that one part may see.
+// Whether two nights agree in all that one part may see. secrecy.stet proves that whole screens
+// show no more.
 pub spec fn look_alike(a: Night, b: Night, part: Part) -> Bool {
   match part {
     :drone => a.land == b.land

@@ -216,15 +216,11 @@ pub fn Duet.play(edit self, part: Part, move: Move, ready: Wild? = none) -> Outc
   :held
 }
 
+// `play` claims what comes of this, by `is_sung`.
 fn Duet.sing(edit self, below: Move, above: Move) -> Outcome {
   proved require @first_choice is none
 
   claim result is :breathed(_) | :dawned
-
-  // The note takes a drone from the one player and a harmonic from the other.
-  claim if result is :breathed(breath) and breath.call.sound is :full(drone, harmonic) {
-    below is :hum(chosen, _) and chosen == drone and above == :shape(harmonic)
-  }
 
   if below is :dawn and above is :dawn {
     @tonight.wait_for_dawn()

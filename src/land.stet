@@ -83,10 +83,12 @@ pub spec fn Land.has_no_pace(self, from: Spot, voice: Spot) -> Bool {
 // Returns the next pace toward a voice. It's straight at the voice if it can be, and otherwise
 // along the cliff that's in the way. Animals feel a cliff, but can't tell ice from snow.
 pub fn Land.pace_toward(self, from: Spot, voice: Spot) -> Spot? {
-  claim if result is some(to) { @at(to) is not :cliff }
-  claim if result is some(to) { (to.x - from.x).abs() <= 1 and (to.y - from.y).abs() <= 1 }
-  claim if result is some(to) { to.distance_squared(voice) < from.distance_squared(voice) }
+  // The rule: it takes a pace whenever there is one.
   claim if result is some(to) { @is_pace(from, to, voice) } else { @has_no_pace(from, voice) }
+
+  // A call never drives an animal away. This follows from `is_pace`, but no other claim would
+  // notice if that and the code both had a direction wrong.
+  claim if result is some(to) { to.distance_squared(voice) < from.distance_squared(voice) }
 
   // It's diagonal whenever it can be.
   claim every to: Spot {
