@@ -21,7 +21,7 @@ fn nights_at_home(start: Night, pitch: Int) -> List<Night> {
   seen.values()
 }
 
-// Checks what NOTES.md says of every wild valley, and uses none of the checks that chose this one.
+// Checks what README.md says of every wild valley, and uses none of the checks that chose this one.
 fn expect_worth_singing(valley: Valley, depth: valleys.Number) {
   start = valley.nightfall()
   pitches = Set.of(start.herd.map(stray => stray.pitch)).keys()
