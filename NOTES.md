@@ -24,6 +24,7 @@ These are the ones that neither SPEC.md nor README.md gives.
 ### Singing
 - A choice can be changed until the partner has chosen. It's forgotten if either player leaves.
 - The herder can reach any stone within a breath.
+- Both players hear who answered a breath, and roughly from where.
 - A `dawn` from just one player is a rest, and both hear that it was wanted.
 - If the players choose differently at an ending, both are told which choice won.
 - The final count uses each depth's last night.
